@@ -1,0 +1,59 @@
+// A slow model of histories for tests, taken from the spec's words: two sequences are the same
+// history if swaps of commuting neighbors turn one into the other.
+import ./history { Command, Conflicts, History }
+
+pub const command_count = 4
+
+// There are few commands, so that generated histories overlap.
+pub type Few = Int where 0 <= it < command_count
+
+pub data Model { commuting: List<(Few, Few)> }
+
+pub fn Model.commutes(self, a: Command, b: Command) -> Bool {
+  @commuting.any(((x, y)) => (x == a and y == b) or (x == b and y == a))
+}
+
+// Every sequence that swaps can turn this one into.
+pub fn Model.spellings(self, sequence: [Command]) -> List<List<Command>> {
+  var found: List<List<Command>> = [copy sequence], next = 0
+  while next < found.size {
+    for at in 1..sequence.size {
+      var swapped = copy found[next]
+      swapped.swap(at - 1, at)
+      if @commutes(swapped[at - 1], swapped[at]) { found.push_unique(swapped) }
+    }
+
+    next += 1
+  }
+
+  found
+}
+
+pub fn Model.is_prefix(self, short: [Command], long: [Command]) -> Bool {
+  @spellings(long).any(spelling => spelling.first_items(short.size) == short)
+}
+
+// Every sequence of different commands.
+pub fn all_sequences() -> List<List<Command>> {
+  var found: List<List<Command>> = [[]], next = 0
+  while next < found.size {
+    for command in 0..command_count {
+      if not found[next].has(command) { found.push(found[next] + [Command(command)]) }
+    }
+
+    next += 1
+  }
+
+  found
+}
+
+// These two turn generated values into the program's own types.
+pub fn Model.conflicts(self) -> Conflicts {
+  var conflicts = Conflicts.new()
+  for (a, b) in @commuting { conflicts.let_commute(a, b) }
+  conflicts
+}
+
+pub fn history_of(commands: [Few]) -> History {
+  History.of(commands.map(command => Command(command)))
+}
