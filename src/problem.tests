@@ -1,0 +1,23 @@
+test "each two commands on a commute line commute, and all others conflict" {
+  problem = parse("# A bank\r\ncommands: a b\n\n commands : c  σ\ncommute: c a b  # a group\n")
+  expect problem.names == ["a", "b", "c", "σ"]
+  (one, other) = (each(0..4), each(0..4))
+  expect problem.conflicts.between(one, other) == ((one == 3) != (other == 3))
+}
+
+test "commuting isn't transitive" {
+  expect parse("commands: a b c\ncommute: a b\ncommute: b c").conflicts.between(0, 2)
+}
+
+expect parse("").names == []
+expect parse("\na b") fails BadLine { number: 2, mistake: :unknown_heading }
+expect parse("command: a") fails BadLine { number: 1, mistake: :unknown_heading }
+expect parse("commands: a\u{1b}[0m") fails BadLine { number: 1, mistake: :unprintable_name }
+expect parse("commands: a\ncommands: a") fails BadLine { number: 2, mistake: :repeated("a") }
+expect parse("commands: a\ncommute: a a") fails BadLine { number: 2, mistake: :repeated("a") }
+expect parse("commands: a\ncommute: a b") fails BadLine { number: 2, mistake: :not_listed("b") }
+expect parse("commands: a\ncommute: a") fails BadLine { number: 2, mistake: :too_few_to_commute }
+
+test "any text is read or refused, without a panic" (heading: Bool, text: Text) {
+  _ = parse(if heading { "commands: {text}" } else { text }) catch _ { return }
+}
