@@ -1,10 +1,4 @@
-import ./ballots { Round }
-import ./history { Command }
-import ./model { Few, Model, all_sequences, history_of }
-
-fn ballot(round: Round, commands: [Command]) -> Ballot {
-  Ballot { round, history: History.of(commands) }
-}
+import ./model { Few, Model, all_sequences, ballot, history_of }
 
 test "a fast quorum's common prefix is learned, however it's spelled" {
   config = Config { acceptor_count: 4, conflicts: Model { commuting: [(0, 1)] }.conflicts() }

@@ -1,5 +1,6 @@
 // A slow model of histories for tests, taken from the spec's words: two sequences are the same
 // history if swaps of commuting neighbors turn one into the other.
+import ./ballots { Ballot, Round }
 import ./history { Command, Conflicts, History }
 
 pub const command_count = 4
@@ -47,7 +48,7 @@ pub fn all_sequences() -> List<List<Command>> {
   found
 }
 
-// These two turn generated values into the program's own types.
+// These turn a test's values into the program's own types.
 pub fn Model.conflicts(self) -> Conflicts {
   var conflicts = Conflicts.new()
   for (a, b) in @commuting { conflicts.let_commute(a, b) }
@@ -56,4 +57,8 @@ pub fn Model.conflicts(self) -> Conflicts {
 
 pub fn history_of(commands: [Few]) -> History {
   History.of(commands.map(command => Command(command)))
+}
+
+pub fn ballot(round: Round, commands: [Command]) -> Ballot {
+  Ballot { round, history: History.of(commands) }
 }

@@ -1,0 +1,11 @@
+// What the nodes say to each other. In Paxos's terms, prepare and promise are phases 1a and 1b,
+// and accept and vote are 2a and 2b.
+import ./ballots { Ballot, Round }
+import ./history { Command }
+
+pub type Message =
+  | propose(Command)  // From a client, to the acceptors and the coordinator.
+  | prepare(Round)  // From the coordinator, to the acceptors.
+  | promise(acceptor: Size, round: Round, last_vote: Ballot)  // To the coordinator.
+  | accept(Ballot)  // From the coordinator, to the acceptors.
+  | vote(acceptor: Size, ballot: Ballot)  // To the learners and the coordinator.
