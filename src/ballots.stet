@@ -14,9 +14,11 @@ pub data Config { acceptor_count: AcceptorCount, conflicts: Conflicts }
 
 pub fn Config.majority(self) -> Int { @acceptor_count / 2 + 1 }
 
-// Any two quorums overlap, and a fast quorum has more than half of any majority.
+// A fast quorum has more than half of any majority.
+pub fn Config.fast_quorum(self) -> Int { @acceptor_count - (@majority() - 1) / 2 }
+
 pub fn Config.quorum(self, round: Round) -> Int {
-  if is_fast(round) { @acceptor_count - (@majority() - 1) / 2 } else { @majority() }
+  if is_fast(round) { @fast_quorum() } else { @majority() }
 }
 
 // A history that's proposed or accepted in a round.
@@ -39,6 +41,22 @@ pub fn Tally.record(edit self, acceptor: Size, ballot: Ballot) -> Bool {
 
   @ballots[acceptor] = ballot
   true
+}
+
+// The number of acceptors that it has heard from.
+pub fn Tally.size(self) -> Int { @ballots.count(known => known is not none) }
+
+pub fn Tally.voters(self, round: Round) -> Int {
+  @ballots.count(known => known is some(ballot) and ballot.round == round)
+}
+
+pub fn Tally.latest_round(self) -> Round {
+  var latest: Round = 0
+  for known in @ballots {
+    if known is some(ballot) { latest = max(latest, ballot.round) }
+  }
+
+  latest
 }
 
 // Each acceptor's history in a round, which is empty if its ballot is from another.

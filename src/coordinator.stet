@@ -1,0 +1,117 @@
+// The coordinator watches the votes of a fast round, and starts a recovery round if they collide.
+// Once a fast quorum has voted in that, it opens the next fast round.
+import ./ballots { Ballot, Config, Round, Tally, is_fast, shared_prefix }
+import ./history { Clash, Command, History }
+import ./messages { Message }
+
+// Why a round began.
+pub type Cause =
+  | start
+  | collision(one: Size, other: Size, clash: Clash)  // Acceptor `one` has `clash.first` first.
+  | recovered
+
+pub type Coordinator {
+  pub readonly round: Round,
+  pub readonly cause: Cause,
+  // What it has asked the acceptors to accept in this round, or none while it waits for promises.
+  pub readonly proposal: History?,
+  pub readonly promises: Tally,  // For this round.
+  pub readonly votes: Tally,     // In this round.
+  heard: History,                // Every command that it knows of.
+}
+
+pub fn Coordinator.new(config: Config) -> Coordinator {
+  Coordinator {
+    round: 0,
+    cause: :start,
+    proposal: History.empty(),
+    promises: Tally.new(config),
+    votes: Tally.new(config),
+    heard: History.empty(),
+  }
+}
+
+// Returns the message that it sends in reply, if any.
+pub fn Coordinator.receive(edit self, message: Message, config: Config) -> Message? {
+  match message {
+    :propose(command) => @on_propose(command)
+    :promise(acceptor, round, last_vote) => @on_promise(acceptor, round, last_vote, config)
+    :vote(acceptor, vote) => @on_vote(acceptor, vote, config)
+    :prepare(_) | :accept(_) => none
+  }
+}
+
+fn Coordinator.on_propose(edit self, command: Command) -> Message? {
+  @heard.add(command)
+  edit proposal = @proposal else return none
+  if is_fast(@round) or proposal.has(command) { return none }
+  proposal.add(command)
+  :accept(Ballot { round: @round, history: proposal })
+}
+
+fn Coordinator.on_promise(
+  edit self,
+  acceptor: Size,
+  round: Round,
+  last_vote: Ballot,
+  config: Config,
+) -> Message? {
+  if round != @round or @proposal is not none { return none }
+  _ = @promises.record(acceptor, last_vote)
+  @heard = @heard.join(last_vote.history)
+  if @promises.size() < config.majority() { return none }
+
+  history = safe_history(@promises, config).join(@heard)
+  @proposal = history
+  :accept(Ballot { round, history })
+}
+
+fn Coordinator.on_vote(edit self, acceptor: Size, vote: Ballot, config: Config) -> Message? {
+  if vote.round != @round or not @votes.record(acceptor, vote) { return none }
+  @heard = @heard.join(vote.history)
+  if is_fast(@round) {
+    @begin_round(try find_collision(acceptor, vote, @votes, config), config)
+  } else if @votes.size() >= config.fast_quorum() {
+    @begin_round(:recovered, config)
+  } else {
+    none
+  }
+}
+
+fn Coordinator.begin_round(edit self, cause: Cause, config: Config) -> Message {
+  @round += 1
+  @cause = cause
+  @proposal = none
+  @promises = Tally.new(config)
+  @votes = Tally.new(config)
+  :prepare(@round)
+}
+
+fn find_collision(acceptor: Size, vote: Ballot, votes: Tally, config: Config) -> Cause? {
+  for other, history in votes.histories(vote.round) {
+    if vote.history.clash_with(history, config.conflicts) is some(clash) {
+      return :collision(acceptor, other, clash)
+    }
+  }
+
+  none
+}
+
+// Given the last votes of a majority, returns a history that extends all that any earlier round
+// has chosen, or may yet choose. Lamport calls such a history "proved safe".
+//
+// Only the latest round of those votes matters, since they extend what was chosen before it. If it
+// was a recovery round, they're compatible, and all are kept. If it was fast, they may not be, but
+// whatever it chose is shared by most of them, and any two things that most of them share are
+// compatible.
+pub fn safe_history(promises: Tally, config: Config) -> History {
+  round = promises.latest_round()
+  needed = if is_fast(round) { promises.voters(round) / 2 + 1 } else { 1 }
+  histories = promises.histories(round)
+  var safe = History.empty()
+  for history in histories {
+    safe = safe.join(shared_prefix(history, histories, needed, config.conflicts))
+  }
+
+  safe
+}

@@ -1,0 +1,51 @@
+import ./model { Model, ballot }
+
+// Commands 0 and 1 commute. A majority is three acceptors, and a fast quorum four.
+fn five_acceptors() -> Config {
+  Config { acceptor_count: 5, conflicts: Model { commuting: [(0, 1)] }.conflicts() }
+}
+
+fn safe_after(last_votes: [Ballot]) -> List<Command> {
+  var promises = Tally.new(five_acceptors())
+  for acceptor, vote in last_votes { _ = promises.record(acceptor, vote) }
+  safe_history(promises, five_acceptors()).commands
+}
+
+test "recovery keeps what a fast quorum may have chosen" {
+  expect safe_after([ballot(0, [3, 2]), ballot(0, [2, 3]), ballot(0, [2, 3])]) == [2, 3]
+  expect safe_after([ballot(0, [2]), ballot(0, [3]), ballot(0, [])]) == []
+
+  // Different quorums may have chosen 0 and 1.
+  expect safe_after([ballot(0, [0, 2]), ballot(0, [1, 3]), ballot(0, [1, 0])]) == [0, 1]
+}
+
+test "recovery follows the latest round, even if one acceptor alone reports it" {
+  expect safe_after([ballot(0, [2, 3]), ballot(0, [2, 3]), ballot(1, [3, 2])]) == [3, 2]
+  expect safe_after([ballot(1, [3]), ballot(1, [3]), ballot(2, [3, 2])]) == [3, 2]
+  expect safe_after([ballot(1, [3]), ballot(1, [3]), ballot(1, [3, 2])]) == [3, 2]
+}
+
+test "a collision starts a recovery round, and a fast round follows it" {
+  config = five_acceptors()
+  var coordinator = Coordinator.new(config)
+  expect coordinator.receive(:vote(0, ballot(0, [0, 1, 2])), config) is none
+  expect coordinator.receive(:vote(1, ballot(0, [1, 0])), config) is none
+  expect coordinator.receive(:vote(1, ballot(0, [1, 0, 3])), config) == :prepare(1)
+  expect coordinator.cause == :collision(1, 0, Clash { first: 3, second: 2 })
+
+  expect coordinator.receive(:promise(0, 1, ballot(0, [0, 1, 2])), config) is none
+  expect coordinator.receive(:promise(0, 1, ballot(0, [0, 1, 2])), config) is none
+  expect coordinator.receive(:promise(1, 1, ballot(0, [1, 0, 3])), config) is none
+  expect coordinator.receive(:promise(2, 1, ballot(0, [0, 1, 3])), config)
+    == :accept(ballot(1, [0, 1, 3, 2]))
+  expect coordinator.receive(:promise(3, 1, ballot(0, [2])), config) is none
+  expect coordinator.receive(:propose(4), config) == :accept(ballot(1, [0, 1, 3, 2, 4]))
+
+  vote = ballot(1, [0, 1, 3, 2])
+  for acceptor in 0..3 {
+    expect coordinator.receive(:vote(acceptor, vote), config) is none
+  }
+
+  expect coordinator.receive(:vote(3, vote), config) == :prepare(2)
+  expect coordinator.cause == :recovered
+}
