@@ -1,0 +1,136 @@
+// Runs a cluster on a simulated network, and records what happens. The seed decides every delay, so
+// a run can be repeated.
+import random
+import ./ballots { Ballot, Config, Round }
+import ./cluster { Cluster, MessageId }
+import ./coordinator { Cause }
+import ./history { Command, History }
+import ./problem { Problem }
+
+pub type AtLeastOne = u16 where it >= 1, "has to be at least 1"
+
+pub data Settings {
+  acceptors: AtLeastOne,
+  learners: AtLeastOne,
+  seed: Int,
+  delay: AtLeastOne,  // A message takes from 1 to this many ticks.
+  gap: u16,           // The ticks between one command and the next.
+}
+
+pub type Event =
+  | proposed(Command)
+  | accepted(acceptor: Size, vote: Ballot)
+  | began(round: Round, cause: Cause)
+  | ordered(Ballot)
+  | learned(learner: Size, before: History, chosen: History, after: History)
+
+pub data Entry { tick: Int, event: Event }
+
+pub data Run { cluster: Cluster, story: List<Entry> }
+
+type Node = acceptor(Size) | coordinator | learner(Size)
+type Action = propose(Command) | deliver(MessageId, Node)
+
+// Actions that are due at the same tick happen in the order that they were scheduled.
+data Due { tick: Int, number: Int, action: Action }
+
+fn is_sooner(a: Due, b: Due) -> Bool { (a.tick, a.number) < (b.tick, b.number) }
+
+type Simulation {
+  settings: Settings,
+  cluster: Cluster,
+  rng: random.Rng,
+  now: Int = 0,
+  agenda: Heap<Due> = Heap(),
+  scheduled: Int = 0,
+  story: List<Entry> = [],
+}
+
+// Proposes each command in turn, and runs until the network falls quiet.
+pub fn run(problem: Problem, settings: Settings) -> Run {
+  config = Config { acceptor_count: settings.acceptors, conflicts: problem.conflicts }
+  var simulation = Simulation {
+    settings,
+    cluster: Cluster.new(config, settings.learners),
+    rng: random.new(settings.seed),
+  }
+
+  for command in 0..problem.names.size {
+    simulation.schedule(command * settings.gap, :propose(command))
+  }
+
+  while simulation.agenda.pop(is_sooner) is some(due) {
+    simulation.now = due.tick
+    simulation.perform(due.action)
+  }
+
+  Run { cluster: take simulation.cluster, story: take simulation.story }
+}
+
+fn Simulation.schedule(edit self, ticks_from_now: Int, action: Action) {
+  @agenda.push(Due { tick: @now + ticks_from_now, number: @scheduled, action }, is_sooner)
+  @scheduled += 1
+}
+
+fn Simulation.note(edit self, take event: Event) { @story.push(Entry { tick: @now, event }) }
+
+fn Simulation.perform(edit self, action: Action) {
+  first_new = @cluster.sent.size
+  match action {
+    :propose(command) => @propose(command)
+    :deliver(id, :acceptor(acceptor)) => @deliver_to_acceptor(id, acceptor)
+    :deliver(id, :coordinator) => @deliver_to_coordinator(id)
+    :deliver(id, :learner(learner)) => @deliver_to_learner(id, learner)
+  }
+
+  for id in first_new..@cluster.sent.size { @transmit(id) }
+}
+
+fn Simulation.transmit(edit self, id: MessageId) {
+  for node in @recipients(id) {
+    @schedule(1 + @rng.below(@settings.delay), :deliver(id, node))
+  }
+}
+
+fn Simulation.recipients(self, id: MessageId) -> List<Node> {
+  acceptors = List.filled_by(@settings.acceptors, acceptor => Node.acceptor(acceptor))
+  learners = List.filled_by(@settings.learners, learner => Node.learner(learner))
+  match @cluster.sent[id] {
+    :propose(_) => acceptors + [Node.coordinator]
+    :prepare(_) | :accept(_) => acceptors
+    :promise(_, _, _) => [Node.coordinator]
+    :vote(_, _) => learners + [Node.coordinator]
+  }
+}
+
+fn Simulation.propose(edit self, command: Command) {
+  @cluster.propose(command)
+  @note(:proposed(command))
+}
+
+fn Simulation.deliver_to_acceptor(edit self, id: MessageId, acceptor: Size) {
+  before = @cluster.acceptors[acceptor].vote
+  @cluster.deliver_to_acceptor(id, acceptor)
+  after = @cluster.acceptors[acceptor].vote
+  if after != before { @note(:accepted(acceptor, after)) }
+}
+
+fn Simulation.deliver_to_coordinator(edit self, id: MessageId) {
+  (round, proposal) = (@cluster.coordinator.round, @cluster.coordinator.proposal)
+  @cluster.deliver_to_coordinator(id)
+  if @cluster.coordinator.round != round {
+    @note(:began(@cluster.coordinator.round, @cluster.coordinator.cause))
+  } else if @cluster.coordinator.proposal is some(history) and history != proposal {
+    @note(:ordered(Ballot { round, history }))
+  }
+}
+
+fn Simulation.deliver_to_learner(edit self, id: MessageId, learner: Size) {
+  before = @cluster.learners[learner].learned
+  chosen = @cluster.deliver_to_learner(id, learner) else return
+  @note(:learned(learner, before, chosen, @cluster.learners[learner].learned))
+}
+
+pub fn Run.collisions(self) -> Int {
+  @story.count(entry => entry.event is :began(_, :collision(_, _, _)))
+}
