@@ -1,0 +1,68 @@
+// Puts a run into words. Acceptors are A1, A2 and so on, learners are L1, L2 and so on, and the
+// coordinator is C.
+import ./ballots { Round, is_fast }
+import ./coordinator { Cause }
+import ./diagram
+import ./history { History }
+import ./simulation { Event, Run }
+
+// What each node did, a line at a time.
+pub fn tell_story<E>(run: Run, names: [Text], print: fn(Str) fails E) {
+  config = run.cluster.config
+  print("Of {config.acceptor_count.with_noun("acceptor", "acceptors")}, a fast round needs ")
+  print("{config.fast_quorum()} and a recovery round needs {config.majority()}.\n\ntick\n")
+  for entry in run.story {
+    print("{"{entry.tick}".pad_start(4)}  {describe(entry.event, names)}\n")
+  }
+
+  print("\n")
+}
+
+// Each learned history as a diagram, and how the rounds went.
+pub fn show_outcome<E>(run: Run, names: [Text], print: fn(Str) fails E) {
+  for at, learner in run.cluster.learners {
+    print("L{at + 1} learned {spell(learner.learned, names)}\n\n")
+    picture = diagram.draw(learner.learned, run.cluster.config.conflicts, names)
+    for line in picture.lines() {
+      print(if line.is_empty() { "\n" } else { "  {line}\n" })
+    }
+
+    if not picture.is_empty() { print("\n") }
+  }
+
+  print("{run.collisions().with_noun("collision", "collisions")}.\n")
+}
+
+fn describe(event: Event, names: [Text]) -> Text {
+  match event {
+    :proposed(command) => "a client proposes {names[command]}"
+    :accepted(acceptor, vote) =>
+      "  A{acceptor + 1} accepts {spell(vote.history, names)} in round {vote.round}"
+    :began(round, cause) => "C {explain(cause, names)}, and prepares {name_round(round)}"
+    :ordered(ballot) => "C asks for {spell(ballot.history, names)} in {name_round(ballot.round)}"
+    :learned(learner, before, chosen, after) => {
+      learns = "    L{learner + 1} learns {spell(after, names)}"
+      if after.size() == chosen.size() { return "{learns}, a quorum's common prefix" }
+      "{learns} = {spell(before, names)} ⊔ {spell(chosen, names)}, joining a quorum's common prefix"
+    }
+  }
+}
+
+fn explain(cause: Cause, names: [Text]) -> Text {
+  match cause {
+    :start => "starts"
+    :collision(one, other, clash) => {
+      (first, second) = (names[clash.first], names[clash.second])
+      "sees a COLLISION (A{one + 1} puts {first} before {second}, A{other + 1} the reverse)"
+    }
+    :recovered => "has recovered"
+  }
+}
+
+fn name_round(round: Round) -> Text {
+  "{if is_fast(round) { "fast" } else { "recovery" }} round {round}"
+}
+
+fn spell(history: History, names: [Text]) -> Text {
+  "[{history.commands.map(command => names[command]).join(" ")}]"
+}
