@@ -28,10 +28,10 @@ fn Options.settings(self) -> Settings {
 
 type BadInput { message: Text }
 
-fn read_problem(file: cli.File?) -> Problem {
+fn read_problem(file: cli.File?, acceptor_count: Int) -> Problem {
   input = io.reader_or_stdin(file?.path()).read_all() catch e { fail BadInput { message: "{e}" } }
   text = input.utf8() else fail BadInput { message: "the input isn't UTF-8" }
-  problem.parse(text.trim_prefix("\u{feff}")) catch line {
+  problem.parse(text.trim_prefix("\u{feff}"), acceptor_count) catch line {
     fail BadInput { message: "line {line.number}: {line.mistake.message()}" }
   }
 }
@@ -42,7 +42,10 @@ fn report_error(exit_code: u8, message: Str) -> u8 {
 
 fn main() -> u8 {
   options = cli.read<Options>("gpaxos") catch e { return cli.report(e) }
-  given = read_problem(options.file) catch e { return report_error(2, e.message) }
+  given = read_problem(options.file, options.acceptors) catch e {
+    return report_error(2, e.message)
+  }
+
   run = simulation.run(given, options.settings())
   io.with_stdout(add => {
     if not options.quiet { report.tell_story(run, given.names, text => add(text)) }

@@ -42,6 +42,22 @@ test "each learner's history is drawn, and --quiet leaves out the story" with sc
   })
 }
 
+test "chosen orders collide only if they reorder conflicting commands" with scenarios {
+  with_tool(() => {
+    command = "--acceptors 2 --learners 1 --delay 1"
+    swapped = "{bank}A1: open ann bob interest\nA2: open bob ann interest\n"
+    expect run_command(command, input: swapped).stdout.ends_with("\n0 collisions.\n")
+
+    crossed = "{bank}A1: open ann bob interest\nA2: open bob interest ann\n"
+    story = run_command(command, input: crossed).stdout
+    expect story.contains(
+      "C sees a COLLISION (A2 puts interest before ann, A1 the reverse), and prepares recovery round 1"
+    )
+    expect story.contains("C asks for [open bob ann interest] in recovery round 1")
+    expect story.ends_with("\n1 collision.\n")
+  })
+}
+
 test "with no commands, nothing is learned" with scenarios {
   with_tool(() => {
     expect run_command("-q", input: "\u{feff}# Nothing yet\n")
@@ -60,6 +76,9 @@ test "bad input and bad options end with 2" with scenarios {
       == refusal("line 2: b isn't in a \"commands:\" line above")
     expect run_command("bank --acceptors 0")
       == refusal("--acceptors: has to be at least 1 (see --help)")
+
+    expect run_command("", input: "A6:")
+      == refusal("line 1: there's no acceptor A6 (see --acceptors)")
 
     scenarios.write_file("binary", [u8(255)])
     expect run_command("binary") == refusal("the input isn't UTF-8")

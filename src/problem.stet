@@ -2,11 +2,13 @@
 //
 //   commands: open deposit withdraw audit
 //   commute: deposit withdraw  # Each two on the line commute.
+//   A1: open withdraw deposit  # Optional: what acceptor 1 receives first.
 import ./history { Command, Conflicts }
 
 pub type Problem {
   pub readonly names: List<Text>,  // Indexed by Command.
   pub readonly conflicts: Conflicts,
+  pub readonly arrivals: Map<Size, List<Command>>,  // By acceptor, counting from 0.
 }
 
 pub data BadLine { number: Int, mistake: Mistake }
@@ -17,29 +19,33 @@ pub type Mistake =
   | repeated(Text)
   | not_listed(Text)
   | too_few_to_commute
+  | no_such_acceptor(Text)
 
 pub fn Mistake.message(self) -> Text {
   match self {
-    :unknown_heading => "expected a line that starts with \"commands:\" or \"commute:\""
+    :unknown_heading => "expected a line that starts with \"commands:\", \"commute:\" or \"A1:\""
     :unprintable_name => "a name has a character that can't be printed"
     :repeated(name) => "{name} is listed twice"
     :not_listed(name) => "{name} isn't in a \"commands:\" line above"
     :too_few_to_commute => "\"commute:\" needs at least two commands"
+    :no_such_acceptor(name) => "there's no acceptor {name} (see --acceptors)"
   }
 }
 
-pub fn parse(text: Str) -> Problem {
-  var problem = Problem { names: [], conflicts: Conflicts.new() }
+pub fn parse(text: Str, acceptor_count: Int = 0) -> Problem {
+  var problem = Problem { names: [], conflicts: Conflicts.new(), arrivals: Map() }
   for index, line in text.lines() {
     (content, _) = line.cut('#')
     if content.is_blank() { continue }
-    problem.read_line(content) catch mistake { fail BadLine { number: index + 1, mistake } }
+    problem.read_line(content, acceptor_count) catch mistake {
+      fail BadLine { number: index + 1, mistake }
+    }
   }
 
   problem
 }
 
-fn Problem.read_line(edit self, line: Str) {
+fn Problem.read_line(edit self, line: Str, acceptor_count: Int) {
   (heading, some(names)) = line.cut(':') else fail Mistake.unknown_heading
   for name in names.words() {
     if name.char_list().any(char => char.is_unsafe_to_print()) { fail Mistake.unprintable_name }
@@ -48,7 +54,7 @@ fn Problem.read_line(edit self, line: Str) {
   match heading.trim() {
     "commands" => for name in names.words() { @declare(name) }
     "commute" => @let_commute(@look_up(names))
-    else => fail Mistake.unknown_heading
+    else => @set_arrivals(heading.trim(), names, acceptor_count)
   }
 }
 
@@ -62,6 +68,15 @@ fn Problem.let_commute(edit self, group: [Command]) {
   for at, command in group {
     for earlier in group[..at] { @conflicts.let_commute(earlier, command) }
   }
+}
+
+fn Problem.set_arrivals(edit self, heading: Str, names: Str, acceptor_count: Int) {
+  digits = heading.strip_prefix("A") else fail Mistake.unknown_heading
+  number = digits.parse_digits(10) else fail Mistake.unknown_heading
+  if not (1 <= number <= acceptor_count) { fail Mistake.no_such_acceptor(heading) }
+  acceptor = Size(number - 1)
+  if @arrivals.has(acceptor) { fail Mistake.repeated(heading) }
+  @arrivals[acceptor] = @look_up(names)
 }
 
 fn Problem.look_up(self, names: Str) -> List<Command> {

@@ -18,6 +18,12 @@ expect parse("commands: a\ncommute: a a") fails BadLine { number: 2, mistake: :r
 expect parse("commands: a\ncommute: a b") fails BadLine { number: 2, mistake: :not_listed("b") }
 expect parse("commands: a\ncommute: a") fails BadLine { number: 2, mistake: :too_few_to_commute }
 
+expect parse("commands: a b\nA2: b a", 2).arrivals == Map.of_pairs([(1, [1, 0])])
+expect parse("A0:", 2) fails BadLine { number: 1, mistake: :no_such_acceptor("A0") }
+expect parse("A3:", 2) fails BadLine { number: 1, mistake: :no_such_acceptor("A3") }
+expect parse("A1:\nA1:", 2) fails BadLine { number: 2, mistake: :repeated("A1") }
+expect parse("Ax:", 2) fails BadLine { number: 1, mistake: :unknown_heading }
+
 test "any text is read or refused, without a panic" (heading: Bool, text: Text) {
   _ = parse(if heading { "commands: {text}" } else { text }) catch _ { return }
 }

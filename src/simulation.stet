@@ -55,16 +55,35 @@ pub fn run(problem: Problem, settings: Settings) -> Run {
     rng: random.new(settings.seed),
   }
 
-  for command in 0..problem.names.size {
-    simulation.schedule(command * settings.gap, :propose(command))
-  }
-
+  simulation.schedule_commands(problem)
   while simulation.agenda.pop(is_sooner) is some(due) {
     simulation.now = due.tick
     simulation.perform(due.action)
   }
 
   Run { cluster: take simulation.cluster, story: take simulation.story }
+}
+
+// The orders of arrival that the user chose are played at tick 0, before the network delivers
+// anything.
+fn Simulation.schedule_commands(edit self, problem: Problem) {
+  var proposals = Map<Command, MessageId>()
+  for command in 0..problem.names.size {
+    if problem.arrivals.any((_, commands) => commands.has(command)) {
+      proposals[command] = @cluster.sent.size
+      @perform(:propose(command))
+    }
+  }
+
+  for acceptor, commands in problem.arrivals {
+    for command in commands {
+      @schedule(0, :deliver(proposals[command], :acceptor(acceptor)))
+    }
+  }
+
+  for command in 0..problem.names.size {
+    if not proposals.has(command) { @schedule(command * @settings.gap, :propose(command)) }
+  }
 }
 
 fn Simulation.schedule(edit self, ticks_from_now: Int, action: Action) {
