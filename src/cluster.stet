@@ -38,6 +38,8 @@ pub fn Cluster.deliver_to_coordinator(edit self, id: MessageId) {
   if @coordinator.receive(@sent[id], @config) is some(reply) { @sent.push(reply) }
 }
 
+pub fn Cluster.fire_timer(edit self) { @sent.push(@coordinator.on_timer(@config)) }
+
 // Returns the common prefix that the learner joined to its history, if that had anything new.
 pub fn Cluster.deliver_to_learner(edit self, id: MessageId, learner: Size) -> History? {
   :vote(acceptor, vote) = @sent[id] else return none

@@ -11,6 +11,8 @@ fn Chaos.step(edit self, edit cluster: Cluster) {
   node_count = acceptors + cluster.learners.size + 1
   if @waiting.is_empty() or @rng.chance(0.06) {
     cluster.propose(@rng.below(command_count))
+  } else if @rng.chance(0.01) {
+    cluster.fire_timer()
   } else {
     at = @rng.below(@waiting.size)
     (id, node) = if @rng.chance(0.1) { @waiting[at] } else { @waiting.swap_remove(at) }

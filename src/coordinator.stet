@@ -1,14 +1,20 @@
-// The coordinator watches the votes of a fast round, and starts a recovery round if they collide.
-// Once a fast quorum has voted in that, it opens the next fast round.
+// The coordinator watches the votes of a fast round, and starts a recovery round if they collide
+// or stall. Once a fast quorum has voted in that, it opens the next fast round.
 import ./ballots { Ballot, Config, Round, Tally, is_fast, shared_prefix }
 import ./history { Clash, Command, History }
 import ./messages { Message }
+
+// A fast round is given up when a command has lacked a quorum at this many timers in a row.
+const patience = 3
 
 // Why a round began.
 pub type Cause =
   | start
   | collision(one: Size, other: Size, clash: Clash)  // Acceptor `one` has `clash.first` first.
+  | timeout(Command)
   | recovered
+
+data Wait { command: Command, timers: Int }
 
 pub type Coordinator {
   pub readonly round: Round,
@@ -18,6 +24,7 @@ pub type Coordinator {
   pub readonly promises: Tally,  // For this round.
   pub readonly votes: Tally,     // In this round.
   heard: History,                // Every command that it knows of.
+  wait: Wait? = none,
 }
 
 pub fn Coordinator.new(config: Config) -> Coordinator {
@@ -78,12 +85,36 @@ fn Coordinator.on_vote(edit self, acceptor: Size, vote: Ballot, config: Config) 
   }
 }
 
+// Repeats its last request, which makes the acceptors repeat their answers. But if a fast round is
+// stuck, it starts a recovery round, whose quorum is smaller.
+pub fn Coordinator.on_timer(edit self, config: Config) -> Message {
+  history = @proposal else return :prepare(@round)
+  if is_fast(@round) and @overdue_command(config) is some(command) {
+    return @begin_round(:timeout(command), config)
+  }
+
+  :accept(Ballot { round: @round, history })
+}
+
+// Counts one more timer against the oldest command that lacks a quorum.
+fn Coordinator.overdue_command(edit self, config: Config) -> Command? {
+  histories = @votes.histories(@round)
+  command = try @heard.commands.first_where(command => {
+    histories.count(history => history.has(command)) < config.fast_quorum()
+  })
+
+  timers = if @wait is some(wait) and wait.command == command { wait.timers + 1 } else { 1 }
+  @wait = Wait { command, timers }
+  if timers >= patience { command } else { none }
+}
+
 fn Coordinator.begin_round(edit self, cause: Cause, config: Config) -> Message {
   @round += 1
   @cause = cause
   @proposal = none
   @promises = Tally.new(config)
   @votes = Tally.new(config)
+  @wait = none
   :prepare(@round)
 }
 

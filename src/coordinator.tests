@@ -49,3 +49,34 @@ test "a collision starts a recovery round, and a fast round follows it" {
   expect coordinator.receive(:vote(3, vote), config) == :prepare(2)
   expect coordinator.cause == :recovered
 }
+
+test "the timer repeats the last request, and gives up on a stuck fast round" {
+  config = five_acceptors()
+  var coordinator = Coordinator.new(config)
+  for acceptor in 0..4 {
+    _ = coordinator.receive(:vote(acceptor, ballot(0, [0])), config)
+  }
+
+  for _ in 0..5 {
+    expect coordinator.on_timer(config) == :accept(ballot(0, []))
+  }
+
+  for acceptor in 0..3 {
+    _ = coordinator.receive(:vote(acceptor, ballot(0, [0, 2])), config)
+  }
+
+  for _ in 0..2 {
+    expect coordinator.on_timer(config) == :accept(ballot(0, []))
+  }
+
+  for _ in 0..5 { expect coordinator.on_timer(config) == :prepare(1) }
+  expect coordinator.cause == :timeout(2)
+
+  for acceptor in 0..3 {
+    _ = coordinator.receive(:promise(acceptor, 1, ballot(0, [0, 2])), config)
+  }
+
+  for _ in 0..5 {
+    expect coordinator.on_timer(config) == :accept(ballot(1, [0, 2]))
+  }
+}

@@ -55,6 +55,7 @@ fn explain(cause: Cause, names: [Text]) -> Text {
       (first, second) = (names[clash.first], names[clash.second])
       "sees a COLLISION (A{one + 1} puts {first} before {second}, A{other + 1} the reverse)"
     }
+    :timeout(command) => "has waited too long for {names[command]}"
     :recovered => "has recovered"
   }
 }
