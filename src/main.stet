@@ -6,7 +6,7 @@ import io
 import system
 import ./problem { Problem }
 import ./report
-import ./simulation { AtLeastOne, Settings }
+import ./simulation { AtLeastOne, Percent, Settings }
 
 // Simulates Generalized Paxos on the commands in FILE, or in standard input. It has lines such as
 // "commands: a b c" and "commute: a b".
@@ -17,13 +17,25 @@ data Options {
   seed: Int = 1,              // decides all that's random
   delay: AtLeastOne = 5,      // a message takes from 1 to this many ticks
   gap: u16 = 2,               // the ticks between one command and the next
+  loss: Percent = 0,          // the percentage of messages that are lost
+  down: u16 = 0,              // this many of the last acceptors never answer
+  retries: u16 = 1000,        // give up after this many retries in a row that teach nothing
   quiet: Bool,                // print only the outcome
-}
+} where down <= acceptors, "--down is above --acceptors"
 
 Options is cli.Cli { file as "FILE", quiet as "-q --quiet" }
 
 fn Options.settings(self) -> Settings {
-  Settings { acceptors: @acceptors, learners: @learners, seed: @seed, delay: @delay, gap: @gap }
+  Settings {
+    acceptors: @acceptors,
+    learners: @learners,
+    seed: @seed,
+    delay: @delay,
+    gap: @gap,
+    loss: @loss,
+    down: @down,
+    retries: @retries,
+  }
 }
 
 type BadInput { message: Text }
@@ -52,6 +64,10 @@ fn main() -> u8 {
     report.show_outcome(run, given.names, text => add(text))
   }) catch e {
     return report_error(3, "the output is incomplete: {e.text()}")
+  }
+
+  if run.cluster.learners.any(learner => learner.learned.size() < given.names.size) {
+    return report_error(1, "gave up before every command was learned (see --retries)")
   }
 
   0

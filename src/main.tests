@@ -26,7 +26,7 @@ test "the story of a run, and then its diagram" with scenarios {
         │
         ●  b  after a
 
-      0 collisions.
+      0 collisions, 0 timeouts.
 
       """
     expect run_command("--acceptors 1 --learners 1 --delay 1", input: "commands: a b")
@@ -46,7 +46,7 @@ test "chosen orders collide only if they reorder conflicting commands" with scen
   with_tool(() => {
     command = "--acceptors 2 --learners 1 --delay 1"
     swapped = "{bank}A1: open ann bob interest\nA2: open bob ann interest\n"
-    expect run_command(command, input: swapped).stdout.ends_with("\n0 collisions.\n")
+    expect run_command(command, input: swapped).stdout.ends_with("\n0 collisions, 0 timeouts.\n")
 
     crossed = "{bank}A1: open ann bob interest\nA2: open bob interest ann\n"
     story = run_command(command, input: crossed).stdout
@@ -54,14 +54,30 @@ test "chosen orders collide only if they reorder conflicting commands" with scen
       "C sees a COLLISION (A2 puts interest before ann, A1 the reverse), and prepares recovery round 1"
     )
     expect story.contains("C asks for [open bob ann interest] in recovery round 1")
-    expect story.ends_with("\n1 collision.\n")
+    expect story.ends_with("\n1 collision, 0 timeouts.\n")
   })
 }
 
 test "with no commands, nothing is learned" with scenarios {
   with_tool(() => {
     expect run_command("-q", input: "\u{feff}# Nothing yet\n")
-      == CommandResult { stdout: "L1 learned []\n\nL2 learned []\n\n0 collisions.\n" }
+      == CommandResult { stdout: "L1 learned []\n\nL2 learned []\n\n0 collisions, 0 timeouts.\n" }
+  })
+}
+
+test "a majority is enough to learn, and without one the run gives up with 1" with scenarios {
+  with_tool(() => {
+    enough = run_command("--down 2", input: "commands: a")
+    expect enough.exit_code == 0
+    expect enough.stdout.contains("C has waited too long for a, and prepares recovery round 1")
+
+    expect run_command("--down 3 -q --learners 1", input: "commands: a") == CommandResult {
+      exit_code: 1,
+      stdout: "L1 learned []\n\n0 collisions, 1 timeout.\n",
+      stderr: "gpaxos: gave up before every command was learned (see --retries)\n",
+    }
+
+    expect run_command("bank --loss 100").exit_code == 1
   })
 }
 
@@ -77,6 +93,7 @@ test "bad input and bad options end with 2" with scenarios {
     expect run_command("bank --acceptors 0")
       == refusal("--acceptors: has to be at least 1 (see --help)")
 
+    expect run_command("bank --down 6") == refusal("--down is above --acceptors (see --help)")
     expect run_command("", input: "A6:")
       == refusal("line 1: there's no acceptor A6 (see --acceptors)")
 

@@ -30,7 +30,8 @@ pub fn show_outcome<E>(run: Run, names: [Text], print: fn(Str) fails E) {
     if not picture.is_empty() { print("\n") }
   }
 
-  print("{run.collisions().with_noun("collision", "collisions")}.\n")
+  collisions = run.collisions().with_noun("collision", "collisions")
+  print("{collisions}, {run.timeouts().with_noun("timeout", "timeouts")}.\n")
 }
 
 fn describe(event: Event, names: [Text]) -> Text {

@@ -1,5 +1,5 @@
-// Runs a cluster on a simulated network, and records what happens. The seed decides every delay, so
-// a run can be repeated.
+// Runs a cluster on a simulated network, and records what happens. The seed decides every delay and
+// loss, so a run can be repeated.
 import random
 import ./ballots { Ballot, Config, Round }
 import ./cluster { Cluster, MessageId }
@@ -9,12 +9,17 @@ import ./problem { Problem }
 
 pub type AtLeastOne = u16 where it >= 1, "has to be at least 1"
 
+pub type Percent = Int where 0 <= it <= 100
+
 pub data Settings {
   acceptors: AtLeastOne,
   learners: AtLeastOne,
   seed: Int,
   delay: AtLeastOne,  // A message takes from 1 to this many ticks.
-  gap: u16,           // The ticks between one command and the next.
+  gap: u16,  // The ticks between one command and the next.
+  loss: Percent,  // The chance that a message is lost.
+  down: u16,  // This many of the last acceptors never answer.
+  retries: u16,  // It gives up after this many retries in a row that teach no learner anything.
 }
 
 pub type Event =
@@ -29,7 +34,7 @@ pub data Entry { tick: Int, event: Event }
 pub data Run { cluster: Cluster, story: List<Entry> }
 
 type Node = acceptor(Size) | coordinator | learner(Size)
-type Action = propose(Command) | deliver(MessageId, Node)
+type Action = propose(Command) | deliver(MessageId, Node) | retry
 
 // Actions that are due at the same tick happen in the order that they were scheduled.
 data Due { tick: Int, number: Int, action: Action }
@@ -44,6 +49,9 @@ type Simulation {
   agenda: Heap<Due> = Heap(),
   scheduled: Int = 0,
   story: List<Entry> = [],
+  unlearned: Map<Command, MessageId> = Map(),  // The proposals that some learner may still lack.
+  is_retry_due: Bool = false,
+  futile_retries: Int = 0,
 }
 
 // Proposes each command in turn, and runs until the network falls quiet.
@@ -67,22 +75,18 @@ pub fn run(problem: Problem, settings: Settings) -> Run {
 // The orders of arrival that the user chose are played at tick 0, before the network delivers
 // anything.
 fn Simulation.schedule_commands(edit self, problem: Problem) {
-  var proposals = Map<Command, MessageId>()
   for command in 0..problem.names.size {
-    if problem.arrivals.any((_, commands) => commands.has(command)) {
-      proposals[command] = @cluster.sent.size
-      @perform(:propose(command))
-    }
+    if problem.arrivals.any((_, commands) => commands.has(command)) { @perform(:propose(command)) }
   }
 
   for acceptor, commands in problem.arrivals {
     for command in commands {
-      @schedule(0, :deliver(proposals[command], :acceptor(acceptor)))
+      @schedule(0, :deliver(@unlearned[command], :acceptor(acceptor)))
     }
   }
 
   for command in 0..problem.names.size {
-    if not proposals.has(command) { @schedule(command * @settings.gap, :propose(command)) }
+    if not @unlearned.has(command) { @schedule(command * @settings.gap, :propose(command)) }
   }
 }
 
@@ -97,6 +101,7 @@ fn Simulation.perform(edit self, action: Action) {
   first_new = @cluster.sent.size
   match action {
     :propose(command) => @propose(command)
+    :retry => @retry()
     :deliver(id, :acceptor(acceptor)) => @deliver_to_acceptor(id, acceptor)
     :deliver(id, :coordinator) => @deliver_to_coordinator(id)
     :deliver(id, :learner(learner)) => @deliver_to_learner(id, learner)
@@ -107,6 +112,7 @@ fn Simulation.perform(edit self, action: Action) {
 
 fn Simulation.transmit(edit self, id: MessageId) {
   for node in @recipients(id) {
+    if @settings.loss > 0 and @rng.below(100) < @settings.loss { continue }
     @schedule(1 + @rng.below(@settings.delay), :deliver(id, node))
   }
 }
@@ -123,11 +129,39 @@ fn Simulation.recipients(self, id: MessageId) -> List<Node> {
 }
 
 fn Simulation.propose(edit self, command: Command) {
+  @unlearned[command] = @cluster.sent.size
   @cluster.propose(command)
   @note(:proposed(command))
+  @schedule_retry()
+}
+
+// A retry waits for longer than a round trip, so a network that loses nothing causes no timeout.
+fn Simulation.schedule_retry(edit self) {
+  if @is_retry_due { return }
+  @is_retry_due = true
+  @schedule(2 * Int(@settings.delay) + 1, :retry)
+}
+
+// While a command is unlearned, its client sends it again, and the coordinator's timer fires.
+fn Simulation.retry(edit self) {
+  @is_retry_due = false
+  @unlearned.retain((command, _) => not @cluster.learners.all(each => each.learned.has(command)))
+  if @unlearned.is_empty() or @futile_retries >= @settings.retries { return }
+  @futile_retries += 1
+  for id in @unlearned.values() { @transmit(id) }
+
+  round = @cluster.coordinator.round
+  @cluster.fire_timer()
+  if @cluster.coordinator.round != round { @note_new_round() }
+  @schedule_retry()
+}
+
+fn Simulation.note_new_round(edit self) {
+  @note(:began(@cluster.coordinator.round, @cluster.coordinator.cause))
 }
 
 fn Simulation.deliver_to_acceptor(edit self, id: MessageId, acceptor: Size) {
+  if acceptor + @settings.down >= @settings.acceptors { return }
   before = @cluster.acceptors[acceptor].vote
   @cluster.deliver_to_acceptor(id, acceptor)
   after = @cluster.acceptors[acceptor].vote
@@ -138,7 +172,7 @@ fn Simulation.deliver_to_coordinator(edit self, id: MessageId) {
   (round, proposal) = (@cluster.coordinator.round, @cluster.coordinator.proposal)
   @cluster.deliver_to_coordinator(id)
   if @cluster.coordinator.round != round {
-    @note(:began(@cluster.coordinator.round, @cluster.coordinator.cause))
+    @note_new_round()
   } else if @cluster.coordinator.proposal is some(history) and history != proposal {
     @note(:ordered(Ballot { round, history }))
   }
@@ -147,9 +181,12 @@ fn Simulation.deliver_to_coordinator(edit self, id: MessageId) {
 fn Simulation.deliver_to_learner(edit self, id: MessageId, learner: Size) {
   before = @cluster.learners[learner].learned
   chosen = @cluster.deliver_to_learner(id, learner) else return
+  @futile_retries = 0
   @note(:learned(learner, before, chosen, @cluster.learners[learner].learned))
 }
 
 pub fn Run.collisions(self) -> Int {
   @story.count(entry => entry.event is :began(_, :collision(_, _, _)))
 }
+
+pub fn Run.timeouts(self) -> Int { @story.count(entry => entry.event is :began(_, :timeout(_))) }

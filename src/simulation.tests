@@ -10,7 +10,16 @@ type Ticks = u16 where 0 <= it <= 12
 data Small { acceptors: Nodes, learners: Nodes, seed: Int, delay: Nodes, gap: Ticks }
 
 fn Small.settings(self) -> Settings {
-  Settings { acceptors: @acceptors, learners: @learners, seed: @seed, delay: @delay, gap: @gap }
+  Settings {
+    acceptors: @acceptors,
+    learners: @learners,
+    seed: @seed,
+    delay: @delay,
+    gap: @gap,
+    loss: 0,
+    down: 0,
+    retries: 1000,
+  }
 }
 
 fn problem_of(model: Model) -> Problem {
@@ -29,6 +38,28 @@ fn expect_all_learned_alike(done: Run, model: Model) {
 
 test "every learner ends with every command, in the same history" (model: Model, small: Small) {
   expect_all_learned_alike(run(problem_of(model), small.settings()), model)
+}
+
+type Loss = Int where 0 <= it <= 60
+
+test "all is learned despite lost messages, while most acceptors are up" (
+  model: Model,
+  small: Small,
+  loss: Loss,
+  down: u16,
+) {
+  minority = down % ((small.acceptors + 1) / 2)
+  settings = Settings { ..small.settings(), loss, down: minority }
+  expect_all_learned_alike(run(problem_of(model), settings), model)
+}
+
+test "lost messages and silent acceptors never make commuting commands collide" (
+  small: Small,
+  loss: Percent,
+  down: Ticks,
+) {
+  settings = Settings { ..small.settings(), loss, down, retries: 20 }
+  expect run(problem.parse("commands: a b c d\ncommute: a b c d"), settings).collisions() == 0
 }
 
 test "commands that all commute never need a recovery round" (small: Small) {
