@@ -3,6 +3,8 @@
 // A history is stored as one of its sequences. All that matters about that sequence is which
 // commands it has, and which of each two conflicting commands comes first.
 
+part proofs/history
+
 // A command's position in the user's list.
 pub type Command = Size
 
@@ -20,11 +22,60 @@ pub fn Conflicts.between(self, a: Command, b: Command) -> Bool {
 }
 
 pub type History { pub readonly commands: List<Command> }
+  // No command is in a history twice.
+  claim every j in 0..@commands.size {
+    every i in 0..j { @commands[i] != @commands[j] }
+  }
 
 // Two conflicting commands that one history puts in this order, and another the other way round.
 pub data Clash { first: Command, second: Command }
 
-pub fn History.empty() -> History { History { commands: [] } }
+// Whether `longer` is this history with more commands appended, up to swaps.
+pub spec fn History.is_prefix_of(self, longer: History, conflicts: Conflicts) -> Bool {
+  (every command: Command {
+    if @has(command) { longer.has(command) }
+  })
+    and every a: Command {
+      every b: Command {
+        if conflicts.between(a, b) and @precedes(a, b) { longer.precedes(a, b) }
+      }
+    }
+}
+
+// Whether the two put no conflicting commands in opposite orders.
+pub spec fn History.is_compatible_with(self, other: History, conflicts: Conflicts) -> Bool {
+  every a: Command {
+    every b: Command {
+      not (conflicts.between(a, b) and @precedes(a, b) and other.precedes(b, a))
+    }
+  }
+}
+
+// Whether both have the command with the same past: the same conflicting commands before it, each
+// with the same past in turn.
+pub spec fn History.agrees_on(
+  self,
+  other: History,
+  command: Command,
+  conflicts: Conflicts,
+) -> Bool {
+  decreases @rank(command)
+
+  @has(command) and other.has(command) and every earlier: Command {
+    if conflicts.between(earlier, command)
+        and (@precedes(earlier, command) or other.precedes(earlier, command)) {
+      @precedes(earlier, command)
+        and other.precedes(earlier, command)
+        and @agrees_on(other, earlier, conflicts)
+    }
+  }
+}
+
+pub fn History.empty() -> History {
+  claim every command: Command { not result.has(command) }
+
+  History { commands: [] }
+}
 
 pub fn History.of(commands: [Command]) -> History {
   var history = History.empty()
@@ -37,7 +88,12 @@ pub fn History.size(self) -> Size { @commands.size }
 pub fn History.has(self, command: Command) -> Bool { @commands.has(command) }
 
 // A missing command can only be added at the end, so it ranks after all that are there.
-fn History.rank(self, command: Command) -> Size { @commands.find(command) else @commands.size }
+fn History.rank(self, command: Command) -> Size {
+  claim result <= @size() and (result < @size()) == @has(command)
+  claim if @has(command) { @commands[result] == command }
+
+  @commands.find(command) else @commands.size
+}
 
 // Whether `first` is in the history, and `second` is later or missing.
 pub fn History.precedes(self, first: Command, second: Command) -> Bool {
@@ -46,23 +102,56 @@ pub fn History.precedes(self, first: Command, second: Command) -> Bool {
 
 // Appends a command, unless it's there already.
 pub fn History.add(edit self, command: Command) {
+  claim @commands == if (old self).has(command) { old @commands } else { old @commands + [command] }
+  claim every a: Command { @has(a) == ((old self).has(a) or a == command) }
+  claim every a: Command {
+    every b: Command {
+      @precedes(a, b)
+        == ((old self).precedes(a, b) or (a == command and b != a and not (old self).has(b)))
+    }
+  }
+
   if not @has(command) { @commands.push(command) }
 }
 
 fn History.remove(edit self, command: Command) {
+  claim every a: Command { @has(a) == ((old self).has(a) and a != command) }
+  claim every a: Command {
+    every b: Command {
+      if a != command and b != command { @precedes(a, b) == (old self).precedes(a, b) }
+    }
+  }
+
   if @commands.find(command) is some(at) { _ = @commands.remove(at) }
 }
 
 // Whether swaps can bring the command to the front.
 fn History.can_start_with(self, command: Command, conflicts: Conflicts) -> Bool {
+  claim result
+    == (@has(command) and every earlier: Command {
+      not (conflicts.between(earlier, command) and @precedes(earlier, command))
+    })
+
   at = @commands.find(command) else return false
   not @commands[..at].any(earlier => conflicts.between(earlier, command))
 }
 
 // The greatest common prefix, or meet.
 pub fn History.meet(self, other: History, conflicts: Conflicts) -> History {
+  claim result.is_prefix_of(self, conflicts) and result.is_prefix_of(other, conflicts)
+  claim every a: Command { result.has(a) == @agrees_on(other, a, conflicts) }
+
   var common = History.empty(), my_rest = copy self, their_rest = copy other
-  for command in @commands {
+  for at, command in @commands {
+    invariant every a: Command {
+      common.has(a) == (@rank(a) < at and @agrees_on(other, a, conflicts))
+    }
+
+    invariant common.is_prefix_of(self, conflicts) and common.is_prefix_of(other, conflicts)
+    invariant my_rest.is_rest_of(self, common) and their_rest.is_rest_of(other, common)
+
+    prove @rank(command) == at
+    proof can_be_next(self, other, common, my_rest, their_rest, command, conflicts)
     if my_rest.can_start_with(command, conflicts)
         and their_rest.can_start_with(command, conflicts) {
       common.add(command)
@@ -77,24 +166,65 @@ pub fn History.meet(self, other: History, conflicts: Conflicts) -> History {
 // This history, followed by the commands that only the other has. If the two are compatible, that
 // is their smallest common extension, or join.
 pub fn History.join(self, other: History) -> History {
+  claim @commands.is_prefix_of(result.commands)
+  claim every a: Command { result.has(a) == (@has(a) or other.has(a)) }
+  claim every a: Command {
+    every b: Command {
+      result.precedes(a, b) == (@precedes(a, b) or (other.precedes(a, b) and not @has(b)))
+    }
+  }
+
   var joined = copy self
-  for command in other.commands { joined.add(command) }
+  for at, command in other.commands {
+    invariant @commands.is_prefix_of(joined.commands)
+    invariant every a: Command { joined.has(a) == (@has(a) or other.rank(a) < at) }
+    invariant every a: Command {
+      every b: Command {
+        joined.precedes(a, b)
+          == (@precedes(a, b) or (other.precedes(a, b) and other.rank(a) < at and not @has(b)))
+      }
+    }
+
+    joined.add(command)
+  }
+
   joined
+}
+
+fn History.is_clash(self, other: History, a: Command, b: Command, conflicts: Conflicts) -> Bool {
+  conflicts.between(a, b) and @precedes(a, b) and other.precedes(b, a)
 }
 
 // Returns the reason why two histories have no common extension, or none if they have one.
 pub fn History.clash_with(self, other: History, conflicts: Conflicts) -> Clash? {
+  claim (result is none) == @is_compatible_with(other, conflicts)
+  claim if result is some(clash) {
+    conflicts.between(clash.first, clash.second)
+      and @precedes(clash.first, clash.second)
+      and other.precedes(clash.second, clash.first)
+  }
+
   // The common prefix has no part in a clash, and is usually nearly all of both.
   common = @meet(other, conflicts)
   theirs = other.commands.filter(command => not common.has(command))
-  for first in @commands {
-    if common.has(first) { continue }
-    for second in theirs {
-      if conflicts.between(first, second)
-          and @precedes(first, second)
-          and other.precedes(second, first) {
-        return Clash { first, second }
+  prove every a: Command {
+    every b: Command {
+      if @is_clash(other, a, b, conflicts) { not common.has(a) and theirs.has(b) }
+    }
+  }
+
+  for at, first in @commands {
+    invariant every a: Command {
+      every b: Command {
+        if @rank(a) < at { not @is_clash(other, a, b, conflicts) }
       }
+    }
+
+    if common.has(first) { continue }
+    for index, second in theirs {
+      invariant every b in theirs[..index] { not @is_clash(other, first, b, conflicts) }
+
+      if @is_clash(other, first, second, conflicts) { return Clash { first, second } }
     }
   }
 
