@@ -1,5 +1,8 @@
 // Rounds, quorums and votes, and what a set of votes has in common.
 import ./history { Command, Conflicts, History }
+import ./proofs/counting
+
+part proofs/ballots
 
 // Even rounds are fast: acceptors append commands as they arrive. Odd rounds are recovery rounds,
 // in which the coordinator orders the commands, as in classic Paxos.
@@ -28,12 +31,18 @@ pub data Ballot { round: Round, history: History }
 pub type Tally { pub readonly ballots: List<Ballot?> }
 
 pub fn Tally.new(config: Config) -> Tally {
+  claim result.ballots.size == config.acceptor_count
+    and every known in result.ballots { known is none }
+
   Tally { ballots: List.filled_by(config.acceptor_count, _ => none) }
 }
 
 // Returns false for a ballot that's late or repeated. Within a round, an acceptor's history only
 // grows, so the longer one is the later.
 pub fn Tally.record(edit self, acceptor: Size, ballot: Ballot) -> Bool {
+  claim @ballots
+    == if result { (old @ballots).with_item_at(acceptor, ballot) } else { old @ballots }
+
   if @ballots[acceptor] is some(known)
       and (ballot.round, ballot.history.size()) <= (known.round, known.history.size()) {
     return false
@@ -51,6 +60,12 @@ pub fn Tally.voters(self, round: Round) -> Int {
 }
 
 pub fn Tally.latest_round(self) -> Round {
+  claim every known in @ballots {
+    if known is some(ballot) { ballot.round <= result }
+  }
+
+  claim result == 0 or any known in @ballots { known is some(ballot) and ballot.round == result }
+
   var latest: Round = 0
   for known in @ballots {
     if known is some(ballot) { latest = max(latest, ballot.round) }
@@ -61,25 +76,62 @@ pub fn Tally.latest_round(self) -> Round {
 
 // Each acceptor's history in a round, which is empty if its ballot is from another.
 pub fn Tally.histories(self, round: Round) -> List<History> {
+  claim result.size == @ballots.size
+  claim every at, known in @ballots {
+    if known is some(ballot) and ballot.round == round {
+      result[at] == ballot.history
+    } else {
+      result[at].size() == 0
+    }
+  }
+
   @ballots.map(known => {
     if known is some(ballot) and ballot.round == round { ballot.history } else { History.empty() }
   })
 }
 
-// The join, over every group of `needed` histories, of what that group has in common with
-// `history`.
+// Whether the ballot is from this round, and has the command with the same past as `past` has.
+pub spec fn Ballot.supports(self, past: Ballot, command: Command, conflicts: Conflicts) -> Bool {
+  @round == past.round and past.history.agrees_on(@history, command, conflicts)
+}
+
+pub spec fn Tally.support(self, past: Ballot, command: Command, conflicts: Conflicts) -> Int {
+  @ballots.count(known => known is some(ballot) and ballot.supports(past, command, conflicts))
+}
+
+// The join, over every group of `needed` ballots from the vote's round, of the prefix that the
+// group has in common with the vote.
 //
-// Trying each group would take exponential time. But all these meets are prefixes of `history`, so
-// a command is in their join just if enough of the pairwise meets have it.
-pub fn shared_prefix(
-  history: History,
-  all: [History],
-  needed: Int,
-  conflicts: Conflicts,
-) -> History {
-  meets = all.map(other => history.meet(other, conflicts))
+// Trying each group would take exponential time. But all these meets are prefixes of the vote, so a
+// command is in their join just if enough of the pairwise meets have it.
+pub fn Tally.shared_prefix(self, vote: Ballot, needed: Int, conflicts: Conflicts) -> History {
+  claim result.is_prefix_of(vote.history, conflicts)
+  claim every a: Command {
+    result.has(a) == (vote.history.has(a) and @support(vote, a, conflicts) >= needed)
+  }
+
+  meets = @ballots.map(known => {
+    if known is some(ballot) and ballot.round == vote.round {
+      vote.history.meet(ballot.history, conflicts)
+    } else {
+      History.empty()
+    }
+  })
+
   var shared = History.empty()
-  for command in history.commands {
+  for at, command in vote.history.commands {
+    invariant shared.is_prefix_of(vote.history, conflicts)
+    invariant every a: Command {
+      shared.has(a)
+        == (vote.history.commands[..at].has(a) and @support(vote, a, conflicts) >= needed)
+    }
+
+    proof support_is_counted(self, vote, meets, command, conflicts)
+    prove every a: Command {
+      vote.history.commands[..at].has(a) == vote.history.precedes(a, command)
+    }
+
+    proof the_past_has_support(self, vote, command, conflicts)
     if meets.count(meet => meet.has(command)) >= needed { shared.add(command) }
   }
 

@@ -1,8 +1,14 @@
 // The coordinator watches the votes of a fast round, and starts a recovery round if they collide
 // or stall. Once a fast quorum has voted in that, it opens the next fast round.
-import ./ballots { Ballot, Config, Round, Tally, is_fast, shared_prefix }
-import ./history { Clash, Command, History }
+import ./ballots { Ballot, Config, Round, Tally, is_fast }
+import ./history {
+  Clash, Command, Conflicts, History, agreement_is_mutual, agreement_is_shared, agreement_lasts,
+  prefix_agrees,
+}
 import ./messages { Message }
+import ./proofs/counting
+
+part proofs/coordinator
 
 // A fast round is given up when a command has lacked a quorum at this many timers in a row.
 const patience = 3
@@ -136,13 +142,53 @@ fn find_collision(acceptor: Size, vote: Ballot, votes: Tally, config: Config) ->
 // whatever it chose is shared by most of them, and any two things that most of them share are
 // compatible.
 pub fn safe_history(promises: Tally, config: Config) -> History {
+  claim is_covered(promises, result, config.conflicts)
+
   round = promises.latest_round()
-  needed = if is_fast(round) { promises.voters(round) / 2 + 1 } else { 1 }
-  histories = promises.histories(round)
+  needed = needed_support(promises, round)
   var safe = History.empty()
-  for history in histories {
-    safe = safe.join(shared_prefix(history, histories, needed, config.conflicts))
+  for at, known in promises.ballots {
+    invariant is_backed(promises, round, safe, config.conflicts)
+    invariant if is_orderly(promises, round, config.conflicts) {
+      every i in 0..at { keeps_shared(promises, round, i, safe, config.conflicts) }
+    }
+
+    if known is some(vote) and vote.round == round {
+      shared = promises.shared_prefix(vote, needed, config.conflicts)
+      joined = safe.join(shared)
+      proof joining_keeps_shared(promises, at, vote, safe, shared, joined, config.conflicts)
+      safe = joined
+    }
   }
 
+  proof all_shared_is_covered(promises, round, safe, config.conflicts)
   safe
+}
+
+pub fn needed_support(promises: Tally, round: Round) -> Int {
+  if is_fast(round) { promises.voters(round) / 2 + 1 } else { 1 }
+}
+
+// Whether the round is fast, or else the votes from it are compatible, as they always are.
+pub spec fn is_orderly(promises: Tally, round: Round, conflicts: Conflicts) -> Bool {
+  is_fast(round) or every one in promises.ballots {
+    every other in promises.ballots {
+      if one is some(a) and other is some(b) and a.round == round and b.round == round {
+        a.history.is_compatible_with(b.history, conflicts)
+      }
+    }
+  }
+}
+
+// Whether the history has each command, with its past, that enough of the latest votes share.
+pub spec fn is_covered(promises: Tally, history: History, conflicts: Conflicts) -> Bool {
+  every past: Ballot {
+    every command: Command {
+      if past.round == promises.latest_round()
+          and is_orderly(promises, past.round, conflicts)
+          and promises.support(past, command, conflicts) >= needed_support(promises, past.round) {
+        past.history.agrees_on(history, command, conflicts)
+      }
+    }
+  }
 }

@@ -1,5 +1,5 @@
 // A learner learns each history that a quorum's votes in one round all extend.
-import ./ballots { Ballot, Config, Tally, shared_prefix }
+import ./ballots { Ballot, Config, Tally }
 import ./history { History }
 
 pub type Learner { pub readonly learned: History, votes: Tally }
@@ -13,8 +13,7 @@ pub fn Learner.on_vote(edit self, acceptor: Size, vote: Ballot, config: Config) 
   if not @votes.record(acceptor, vote) { return none }
 
   // Only the quorums that include this acceptor can have more in common than they had.
-  peers = @votes.histories(vote.round)
-  chosen = shared_prefix(vote.history, peers, config.quorum(vote.round), config.conflicts)
+  chosen = @votes.shared_prefix(vote, config.quorum(vote.round), config.conflicts)
   known = @learned.size()
   @learned = @learned.join(chosen)
   if @learned.size() > known { chosen } else { none }

@@ -56,6 +56,54 @@ pub proof fn swaps_change_nothing(
   }
 }
 
+pub proof fn appending_extends(short: History, long: History, conflicts: Conflicts) {
+  require short.commands.is_prefix_of(long.commands)
+  claim short.is_prefix_of(long, conflicts)
+
+  prove every command: Command {
+    if short.has(command) {
+      long.rank(command) == short.rank(command)
+    } else {
+      long.rank(command) >= short.size()
+    }
+  }
+}
+
+// Appending commands never changes the past of an earlier one.
+pub proof fn agreement_lasts(
+  past: History,
+  short: History,
+  long: History,
+  command: Command,
+  conflicts: Conflicts,
+) {
+  require past.agrees_on(short, command, conflicts), short.is_prefix_of(long, conflicts)
+  claim past.agrees_on(long, command, conflicts)
+
+  prefix_agrees(short, long, command, conflicts)
+  agreement_is_mutual(past, short, command, conflicts)
+  agreement_is_shared(short, past, long, command, conflicts)
+}
+
+pub proof fn agreement_is_mutual(a: History, b: History, command: Command, conflicts: Conflicts) {
+  require a.agrees_on(b, command, conflicts)
+  claim b.agrees_on(a, command, conflicts)
+
+  prefix_agrees(a, a, command, conflicts)
+  agreement_is_shared(a, b, a, command, conflicts)
+}
+
+pub proof fn agreement_keeps_order(
+  a: History,
+  b: History,
+  first: Command,
+  second: Command,
+  conflicts: Conflicts,
+) {
+  require a.agrees_on(b, first, conflicts), conflicts.between(first, second)
+  claim a.precedes(first, second) == b.precedes(first, second)
+}
+
 pub proof fn prefix_agrees(short: History, long: History, command: Command, conflicts: Conflicts) {
   require short.is_prefix_of(long, conflicts), short.has(command)
   decreases short.rank(command)
