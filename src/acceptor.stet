@@ -9,9 +9,12 @@ pub type Acceptor {
   pub readonly vote: Ballot,
   heard: History,  // The commands that it has received, in that order.
 }
+  claim @vote.round <= @promised
 
 // Round 0 needs no preparing, since nothing can have been chosen before it.
 pub fn Acceptor.new(id: Size) -> Acceptor {
+  claim result.id == id and result.vote.round == 0
+
   Acceptor {
     id,
     promised: 0,
@@ -20,8 +23,37 @@ pub fn Acceptor.new(id: Size) -> Acceptor {
   }
 }
 
+// The acceptor's side of Paxos: all that the cluster's safety needs of one step.
+pub spec fn Acceptor.may_step(self, next: Acceptor, message: Message, reply: Message?) -> Bool {
+  is_appended =
+    is_fast(@vote.round) and @vote.round == next.vote.round and @vote.leads_to(next.vote)
+  is_asked_for = message is :accept(asked)
+    and next.vote.is_newer_than(@vote)
+    and asked.round == next.vote.round
+    and if is_fast(asked.round) {
+      asked.leads_to(next.vote) and asked.round > @vote.round
+    } else {
+      asked == next.vote
+    }
+
+  is_honest = match reply {
+    none => true
+    some(:vote(id, vote)) => id == @id and vote == next.vote and vote.round >= @promised
+    some(:promise(id, round, vote)) =>
+      id == @id and vote == @vote and next.vote == @vote and round == next.promised
+    some(_) => false
+  }
+
+  next.id == @id
+    and next.promised >= @promised
+    and is_honest
+    and (next.vote == @vote or is_appended or is_asked_for)
+}
+
 // Returns the message that it sends in reply, if any.
 pub fn Acceptor.receive(edit self, message: Message) -> Message? {
+  claim (old self).may_step(self, message, result)
+
   match message {
     :propose(command) => @on_propose(command)
     :prepare(round) => @on_prepare(round)

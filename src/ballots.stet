@@ -27,6 +27,18 @@ pub fn Config.quorum(self, round: Round) -> Int {
 // A history that's proposed or accepted in a round.
 pub data Ballot { round: Round, history: History }
 
+// Compares two ballots from one node. Its history only grows within a round, so the longer is
+// newer.
+pub fn Ballot.is_newer_than(self, other: Ballot) -> Bool {
+  (@round, @history.size()) > (other.round, other.history.size())
+}
+
+// Whether `later` is from a later round, or is this ballot with any number of commands appended.
+pub spec fn Ballot.leads_to(self, later: Ballot) -> Bool {
+  @round < later.round
+    or (@round == later.round and @history.commands.is_prefix_of(later.history.commands))
+}
+
 // The latest ballot that a node has heard from each acceptor.
 pub type Tally { pub readonly ballots: List<Ballot?> }
 
@@ -37,17 +49,13 @@ pub fn Tally.new(config: Config) -> Tally {
   Tally { ballots: List.filled_by(config.acceptor_count, _ => none) }
 }
 
-// Returns false for a ballot that's late or repeated. Within a round, an acceptor's history only
-// grows, so the longer one is the later.
+// Returns false for a ballot that's late or repeated.
 pub fn Tally.record(edit self, acceptor: Size, ballot: Ballot) -> Bool {
+  claim result == not ((old @ballots)[acceptor] is some(known) and not ballot.is_newer_than(known))
   claim @ballots
     == if result { (old @ballots).with_item_at(acceptor, ballot) } else { old @ballots }
 
-  if @ballots[acceptor] is some(known)
-      and (ballot.round, ballot.history.size()) <= (known.round, known.history.size()) {
-    return false
-  }
-
+  if @ballots[acceptor] is some(known) and not ballot.is_newer_than(known) { return false }
   @ballots[acceptor] = ballot
   true
 }

@@ -34,6 +34,8 @@ pub type Coordinator {
 }
 
 pub fn Coordinator.new(config: Config) -> Coordinator {
+  claim result.round == 0 and result.cause is :start and result.has_heard_nobody(config)
+
   Coordinator {
     round: 0,
     cause: :start,
@@ -44,8 +46,80 @@ pub fn Coordinator.new(config: Config) -> Coordinator {
   }
 }
 
+pub spec fn Coordinator.has_heard_nobody(self, config: Config) -> Bool {
+  @promises.ballots.size == config.acceptor_count
+    and @votes.ballots.size == config.acceptor_count
+    and (every known in @promises.ballots { known is none })
+    and (every known in @votes.ballots { known is none })
+}
+
+// The coordinator's side of Paxos: all that the cluster's safety needs of one step. The timer
+// brings no message.
+pub spec fn Coordinator.may_step(
+  self,
+  next: Coordinator,
+  message: Message?,
+  reply: Message?,
+  config: Config,
+) -> Bool {
+  if next.round != @round {
+    return next.round == @round + 1
+      and next.proposal is none
+      and next.has_heard_nobody(config)
+      and reply == :prepare(next.round)
+  }
+
+  has_real_promises = next.promises == @promises
+    or (message is some(:promise(id, round, vote))
+      and round == @round
+      and id < @promises.ballots.size
+      and next.promises.ballots == @promises.ballots.with_item_at(id, vote))
+  has_real_votes = next.votes == @votes
+    or (message is some(:vote(id, vote))
+      and vote.round == @round
+      and id < @votes.ballots.size
+      and next.votes.ballots == @votes.ballots.with_item_at(id, vote))
+  is_careful = match (@proposal, next.proposal) {
+    (none, none) => true
+    (none, some(first)) => next.promises.size() >= config.majority()
+      and is_covered(next.promises, first, config.conflicts)
+    (some(before), some(after)) => before.commands.is_prefix_of(after.commands)
+    (some(_), none) => false
+  }
+
+  is_honest = match reply {
+    none | some(:prepare(_)) => true
+    some(:accept(ballot)) => ballot.round == @round and next.proposal == ballot.history
+    some(_) => false
+  }
+
+  next.cause == @cause and has_real_promises and has_real_votes and is_careful and is_honest
+}
+
+// Whether the message is news of a vote that's incompatible with another acceptor's in this round.
+pub spec fn Coordinator.sees_collision(self, message: Message, conflicts: Conflicts) -> Bool {
+  :vote(acceptor, vote) = message else return false
+  is_news =
+    not (@votes.ballots.get(acceptor) is some(some(known)) and not vote.is_newer_than(known))
+  is_news and vote.round == @round and any other, known in @votes.ballots {
+    other != acceptor
+      and known is some(theirs)
+      and theirs.round == @round
+      and not vote.history.is_compatible_with(theirs.history, conflicts)
+  }
+}
+
 // Returns the message that it sends in reply, if any.
 pub fn Coordinator.receive(edit self, message: Message, config: Config) -> Message? {
+  claim (old self).may_step(self, message, result, config)
+
+  // Incompatible histories start a recovery round, and no other message ends a fast one.
+  claim if is_fast(old @round) {
+    (@round != old @round) == (old self).sees_collision(message, config.conflicts)
+  }
+
+  claim if @round != old @round { (@cause is :collision(_, _, _)) == is_fast(old @round) }
+
   match message {
     :propose(command) => @on_propose(command)
     :promise(acceptor, round, last_vote) => @on_promise(acceptor, round, last_vote, config)
@@ -74,7 +148,9 @@ fn Coordinator.on_promise(
   @heard = @heard.join(last_vote.history)
   if @promises.size() < config.majority() { return none }
 
-  history = safe_history(@promises, config).join(@heard)
+  safe = safe_history(@promises, config)
+  history = safe.join(@heard)
+  proof appending_keeps_cover(@promises, safe, history, config.conflicts)
   @proposal = history
   :accept(Ballot { round, history })
 }
@@ -94,6 +170,9 @@ fn Coordinator.on_vote(edit self, acceptor: Size, vote: Ballot, config: Config) 
 // Repeats its last request, which makes the acceptors repeat their answers. But if a fast round is
 // stuck, it starts a recovery round, whose quorum is smaller.
 pub fn Coordinator.on_timer(edit self, config: Config) -> Message {
+  claim (old self).may_step(self, none, result, config)
+  claim @round == old @round or @cause is :timeout(_)
+
   history = @proposal else return :prepare(@round)
   if is_fast(@round) and @overdue_command(config) is some(command) {
     return @begin_round(:timeout(command), config)
@@ -125,6 +204,14 @@ fn Coordinator.begin_round(edit self, cause: Cause, config: Config) -> Message {
 }
 
 fn find_collision(acceptor: Size, vote: Ballot, votes: Tally, config: Config) -> Cause? {
+  claim (result is not none) == any known in votes.ballots {
+    known is some(theirs)
+      and theirs.round == vote.round
+      and not vote.history.is_compatible_with(theirs.history, config.conflicts)
+  }
+
+  claim result is none | some(:collision(_, _, _))
+
   for other, history in votes.histories(vote.round) {
     if vote.history.clash_with(history, config.conflicts) is some(clash) {
       return :collision(acceptor, other, clash)

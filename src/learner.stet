@@ -1,15 +1,37 @@
 // A learner learns each history that a quorum's votes in one round all extend.
 import ./ballots { Ballot, Config, Tally }
-import ./history { History }
+import ./history { Command, History }
 
-pub type Learner { pub readonly learned: History, votes: Tally }
+pub type Learner { pub readonly learned: History, pub readonly votes: Tally }
 
 pub fn Learner.new(config: Config) -> Learner {
+  claim result.learned.size() == 0
+  claim result.votes.ballots.size == config.acceptor_count
+    and every known in result.votes.ballots { known is none }
+
   Learner { learned: History.empty(), votes: Tally.new(config) }
 }
 
 // Returns the common prefix that it joined to its history, if that had anything new.
 pub fn Learner.on_vote(edit self, acceptor: Size, vote: Ballot, config: Config) -> History? {
+  // A learner's history only ever grows.
+  claim (old @learned).commands.is_prefix_of(@learned.commands)
+
+  // It only learns a command, or its place, from a quorum that agrees on all of that command's
+  // past.
+  claim every a: Command {
+    every b: Command {
+      if config.conflicts.between(a, b)
+          and @learned.precedes(a, b)
+          and not (old @learned).precedes(a, b) {
+        vote.history.precedes(a, b)
+          and @votes.support(vote, a, config.conflicts) >= config.quorum(vote.round)
+      }
+    }
+  }
+
+  claim @votes == old @votes or @votes.ballots == (old @votes).ballots.with_item_at(acceptor, vote)
+
   if not @votes.record(acceptor, vote) { return none }
 
   // Only the quorums that include this acceptor can have more in common than they had.

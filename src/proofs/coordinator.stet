@@ -177,3 +177,21 @@ proof fn supported_is_kept(
     agreement_is_shared(vote.history, past.history, safe, command, conflicts)
   }
 }
+
+proof fn appending_keeps_cover(
+  promises: Tally,
+  safe: History,
+  longer: History,
+  conflicts: Conflicts,
+) {
+  require is_covered(promises, safe, conflicts), safe.is_prefix_of(longer, conflicts)
+  claim is_covered(promises, longer, conflicts)
+
+  prove every past: History {
+    every command: Command {
+      if past.agrees_on(safe, command, conflicts) { past.agrees_on(longer, command, conflicts) }
+    }
+  } by {
+    agreement_lasts(past, safe, longer, command, conflicts)
+  }
+}
