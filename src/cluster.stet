@@ -6,6 +6,8 @@ import ./coordinator { Coordinator }
 import ./history { Command, History }
 import ./learner { Learner }
 import ./messages { Message }
+import ./proofs/safety { World }
+import ./proofs/steps
 
 // A position in `Cluster.sent`.
 pub type MessageId = Size
@@ -16,6 +18,36 @@ pub type Cluster {
   pub readonly coordinator: Coordinator,
   pub readonly learners: List<Learner>,
   pub readonly sent: List<Message>,
+}
+  // Paxos's invariant, which holds whatever the network does.
+  claim world_of(@config, @acceptors, @sent).is_consistent()
+  claim world_of(@config, @acceptors, @sent).explains_coordinator(@coordinator)
+  claim every learner in @learners {
+    world_of(@config, @acceptors, @sent).explains_learner(learner)
+  }
+
+spec fn world_of(config: Config, acceptors: [Acceptor], sent: [Message]) -> World {
+  World { config, acceptors, sent }
+}
+
+// Conflicting commands are learned in the same order everywhere, and any two learned histories have
+// a common extension.
+pub proof fn learners_agree(cluster: Cluster, one: Size, other: Size) {
+  require one < cluster.learners.size, other < cluster.learners.size
+
+  spec conflicts = cluster.config.conflicts
+  spec mine = cluster.learners[one].learned
+  spec theirs = cluster.learners[other].learned
+  claim every a: Command {
+    every b: Command {
+      not (conflicts.between(a, b) and mine.precedes(a, b) and theirs.precedes(b, a))
+    }
+  } by {
+    world_of(cluster.config, cluster.acceptors, cluster.sent).one_order_is_chosen(a, b)
+  }
+
+  claim mine.is_prefix_of(mine.join(theirs), conflicts)
+    and theirs.is_prefix_of(mine.join(theirs), conflicts)
 }
 
 pub fn Cluster.new(config: Config, learner_count: Size) -> Cluster {
@@ -28,20 +60,53 @@ pub fn Cluster.new(config: Config, learner_count: Size) -> Cluster {
   }
 }
 
-pub fn Cluster.propose(edit self, command: Command) { @sent.push(:propose(command)) }
+pub fn Cluster.propose(edit self, command: Command) {
+  spec before = world_of(@config, @acceptors, @sent)
+  @sent.push(:propose(command))
+  proof steps.client_step(before, world_of(@config, @acceptors, @sent), command)
+}
 
 pub fn Cluster.deliver_to_acceptor(edit self, id: MessageId, acceptor: Size) {
-  if @acceptors[acceptor].receive(@sent[id]) is some(reply) { @sent.push(reply) }
+  spec before = world_of(@config, @acceptors, @sent)
+  reply = @acceptors[acceptor].receive(@sent[id])
+  if reply is some(message) { @sent.push(message) }
+  spec after = world_of(@config, @acceptors, @sent)
+  proof steps.acceptor_step(before, after, acceptor, @acceptors[acceptor], before.sent[id], reply)
 }
 
 pub fn Cluster.deliver_to_coordinator(edit self, id: MessageId) {
-  if @coordinator.receive(@sent[id], @config) is some(reply) { @sent.push(reply) }
+  spec before = world_of(@config, @acceptors, @sent)
+  reply = @coordinator.receive(@sent[id], @config)
+  if reply is some(message) { @sent.push(message) }
+  spec after = world_of(@config, @acceptors, @sent)
+  proof steps.coordinator_step(
+    before,
+    after,
+    old @coordinator,
+    @coordinator,
+    before.sent[id],
+    reply,
+  )
 }
 
-pub fn Cluster.fire_timer(edit self) { @sent.push(@coordinator.on_timer(@config)) }
+pub fn Cluster.fire_timer(edit self) {
+  spec before = world_of(@config, @acceptors, @sent)
+  @sent.push(@coordinator.on_timer(@config))
+  spec after = world_of(@config, @acceptors, @sent)
+  proof steps.coordinator_step(
+    before,
+    after,
+    old @coordinator,
+    @coordinator,
+    none,
+    @sent[@sent.size - 1],
+  )
+}
 
 // Returns the common prefix that the learner joined to its history, if that had anything new.
 pub fn Cluster.deliver_to_learner(edit self, id: MessageId, learner: Size) -> History? {
   :vote(acceptor, vote) = @sent[id] else return none
-  @learners[learner].on_vote(acceptor, vote, @config)
+  chosen = @learners[learner].on_vote(acceptor, vote, @config)
+  proof steps.support_is_real(world_of(@config, @acceptors, @sent), @learners[learner].votes, vote)
+  chosen
 }

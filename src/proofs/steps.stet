@@ -1,0 +1,231 @@
+// Each step of each node keeps the invariant in proofs/safety.
+import ../acceptor { Acceptor }
+import ../ballots { Ballot, Round, Tally, is_fast }
+import ../coordinator { Coordinator }
+import ../history { Command, History }
+import ../learner { Learner }
+import ../messages { Message }
+import ./counting
+import ./safety { World, fit_together }
+
+// Whether `after` has one more message, if there's a reply, and no promise has been broken.
+pub spec fn sends(before: World, after: World, reply: Message?) -> Bool {
+  identical(after.config, before.config)
+    and after.sent == (if reply is some(message) { before.sent + [message] } else { before.sent })
+    and after.acceptors.size == before.acceptors.size
+    and (every id, acceptor in before.acceptors {
+      acceptor.promised <= after.acceptors[id].promised
+    })
+    and if reply is some(:vote(id, vote)) {
+      id < before.acceptors.size and before.acceptors[id].promised <= vote.round
+    }
+}
+
+// What's safe stays safe, and what's chosen stays chosen.
+proof fn facts_last(before: World, after: World, reply: Message?) {
+  require sends(before, after, reply)
+  claim every message: Message {
+    after.sent.has(message) == (before.sent.has(message) or reply == message)
+  }
+
+  claim every round: Round {
+    every history: History {
+      if before.is_safe(round, history) { after.is_safe(round, history) }
+    }
+  }
+
+  claim every learner: Learner {
+    if before.explains_learner(learner) { after.explains_learner(learner) }
+  }
+
+  prove every past: Ballot {
+    every command: Command {
+      if after.is_choosable(past, command) { before.is_choosable(past, command) }
+    }
+  } by {
+    counting.at_most(
+      after.ids(),
+      id => after.may_vote(id, past, command),
+      before.ids(),
+      id => before.may_vote(id, past, command),
+    )
+  }
+
+  prove every past: Ballot {
+    every command: Command {
+      if before.is_chosen(past, command) { after.is_chosen(past, command) }
+    }
+  } by {
+    counting.at_most(
+      before.ids(),
+      id => before.has_voted(id, past, command),
+      after.ids(),
+      id => after.has_voted(id, past, command),
+    )
+  }
+
+  prove every a: Command {
+    every b: Command {
+      if before.is_decided(a, b) { after.is_decided(a, b) }
+    }
+  }
+}
+
+pub proof fn client_step(before: World, after: World, command: Command) {
+  require before.is_consistent(),
+    sends(before, after, :propose(command)),
+    after.acceptors == before.acceptors
+  claim after.is_consistent()
+  claim every learner: Learner {
+    if before.explains_learner(learner) { after.explains_learner(learner) }
+  }
+
+  claim every coordinator: Coordinator {
+    if before.explains_coordinator(coordinator) { after.explains_coordinator(coordinator) }
+  }
+
+  facts_last(before, after, :propose(command))
+}
+
+// An acceptor's vote only moves forward, and stays sound.
+proof fn next_vote_is_sound(
+  world: World,
+  acceptor: Acceptor,
+  next: Acceptor,
+  message: Message,
+  reply: Message?,
+) {
+  require world.is_consistent(), world.is_sound(acceptor.vote)
+  require world.sent.has(message), acceptor.may_step(next, message, reply)
+  claim acceptor.vote.leads_to(next.vote) and world.is_sound(next.vote)
+
+  prove world.is_true(message)
+
+  if is_fast(acceptor.vote.round) and acceptor.vote.round == next.vote.round {
+    world.appending_is_safe(next.vote.round, acceptor.vote.history, next.vote.history)
+  } else if next.vote != acceptor.vote and message is :accept(asked) {
+    prove if not is_fast(acceptor.vote.round) { fit_together(:accept(acceptor.vote), message) }
+    world.appending_is_safe(next.vote.round, asked.history, next.vote.history)
+  }
+}
+
+pub proof fn acceptor_step(
+  before: World,
+  after: World,
+  id: Size,
+  next: Acceptor,
+  message: Message,
+  reply: Message?,
+) {
+  require before.is_consistent(), before.sent.has(message), id < before.acceptors.size
+  require before.acceptors[id].may_step(next, message, reply)
+  require after.acceptors == before.acceptors.with_item_at(id, next), sends(before, after, reply)
+  claim after.is_consistent()
+  claim every learner: Learner {
+    if before.explains_learner(learner) { after.explains_learner(learner) }
+  }
+
+  claim every coordinator: Coordinator {
+    if before.explains_coordinator(coordinator) { after.explains_coordinator(coordinator) }
+  }
+
+  facts_last(before, after, reply)
+  next_vote_is_sound(before, before.acceptors[id], next, message, reply)
+  prove every vote: Ballot {
+    if before.is_sound(vote) { after.is_sound(vote) }
+  }
+
+  prove every vote: Ballot {
+    if vote.leads_to(before.acceptors[id].vote) { vote.leads_to(next.vote) }
+  }
+
+  prove every earlier in before.sent { after.is_true(earlier) }
+  if reply is some(latest) {
+    prove after.is_true(latest)
+    prove every earlier in before.sent {
+      fit_together(earlier, latest) and fit_together(latest, earlier)
+    } by {
+      prove before.is_true(earlier)
+    }
+
+    prove fit_together(latest, latest)
+  }
+}
+
+// The coordinator only asks for what's safe, and only appends to it.
+proof fn next_coordinator_is_explained(
+  world: World,
+  coordinator: Coordinator,
+  next: Coordinator,
+  message: Message?,
+  reply: Message?,
+) {
+  require world.is_consistent(), world.explains_coordinator(coordinator)
+  require if message is some(received) { world.sent.has(received) }
+  require coordinator.may_step(next, message, reply, world.config)
+  claim world.explains_coordinator(next)
+
+  prove world.has_promises(next.round, next.promises)
+  prove world.has_votes(next.votes)
+
+  if next.proposal is some(history) {
+    if coordinator.proposal is some(shorter) {
+      world.appending_is_safe(next.round, shorter, history)
+    } else {
+      world.covering_is_safe(next.round, next.promises, history)
+    }
+
+    prove world.is_safe(next.round, history)
+  }
+}
+
+pub proof fn coordinator_step(
+  before: World,
+  after: World,
+  coordinator: Coordinator,
+  next: Coordinator,
+  message: Message?,
+  reply: Message?,
+) {
+  require before.is_consistent(), before.explains_coordinator(coordinator)
+  require if message is some(received) { before.sent.has(received) }
+  require coordinator.may_step(next, message, reply, before.config)
+  require after.acceptors == before.acceptors, sends(before, after, reply)
+  claim after.is_consistent() and after.explains_coordinator(next)
+  claim every learner: Learner {
+    if before.explains_learner(learner) { after.explains_learner(learner) }
+  }
+
+  facts_last(before, after, reply)
+  next_coordinator_is_explained(before, coordinator, next, message, reply)
+  prove every vote: Ballot {
+    if before.is_sound(vote) { after.is_sound(vote) }
+  }
+
+  prove every earlier in before.sent { after.is_true(earlier) }
+  if reply is some(latest) {
+    prove after.is_true(latest)
+    prove every earlier in before.sent {
+      fit_together(earlier, latest) and fit_together(latest, earlier)
+    }
+
+    prove fit_together(latest, latest)
+  }
+}
+
+// What a quorum in a learner's tally supports has been chosen.
+pub proof fn support_is_real(world: World, votes: Tally, vote: Ballot) {
+  require world.has_votes(votes)
+  claim every command: Command {
+    if votes.support(vote, command, world.config.conflicts) >= world.config.quorum(vote.round) {
+      world.is_chosen(vote, command)
+    }
+  } by {
+    counting.at_most(
+      votes.ballots,
+      known => known is some(ballot) and ballot.supports(vote, command, world.config.conflicts),
+      world.ids(),
+      id => world.has_voted(id, vote, command),
+    )
+  }
+}
