@@ -3,7 +3,7 @@
 import ./acceptor { Acceptor }
 import ./ballots { Config }
 import ./coordinator { Coordinator }
-import ./history { Command, History }
+import ./history { Command, Conflicts, History }
 import ./learner { Learner }
 import ./messages { Message }
 import ./proofs/safety { World }
@@ -19,12 +19,34 @@ pub type Cluster {
   pub readonly learners: List<Learner>,
   pub readonly sent: List<Message>,
 }
+  // A learner's history only ever grows.
+  claim every method {
+    @learners.size == (old @learners).size and every at, learner in old @learners {
+      learner.learned.commands.is_prefix_of(@learners[at].learned.commands)
+    }
+  }
+  // A collision is only declared if two votes in the round before had no common extension.
+  claim if @coordinator.cause is :collision(_, _, _) {
+    has_incompatible_votes(@sent, @coordinator.round - 1, @config.conflicts)
+  }
   // Paxos's invariant, which holds whatever the network does.
   claim world_of(@config, @acceptors, @sent).is_consistent()
   claim world_of(@config, @acceptors, @sent).explains_coordinator(@coordinator)
   claim every learner in @learners {
     world_of(@config, @acceptors, @sent).explains_learner(learner)
   }
+
+spec fn has_incompatible_votes(sent: [Message], round: Int, conflicts: Conflicts) -> Bool {
+  any one in sent {
+    any other in sent {
+      one is :vote(_, a)
+        and other is :vote(_, b)
+        and a.round == round
+        and b.round == round
+        and not a.history.is_compatible_with(b.history, conflicts)
+    }
+  }
+}
 
 spec fn world_of(config: Config, acceptors: [Acceptor], sent: [Message]) -> World {
   World { config, acceptors, sent }
