@@ -11,9 +11,21 @@ pub type Command = Size
 // Says which commands conflict. Two different commands do, unless they're declared to commute.
 pub type Conflicts { commuting: Set<(Command, Command)> }
 
-pub fn Conflicts.new() -> Conflicts { Conflicts { commuting: Set() } }
+pub fn Conflicts.new() -> Conflicts {
+  claim every a: Command {
+    every b: Command { result.between(a, b) == (a != b) }
+  }
+
+  Conflicts { commuting: Set() }
+}
 
 pub fn Conflicts.let_commute(edit self, a: Command, b: Command) {
+  claim every x: Command {
+    every y: Command {
+      @between(x, y) == ((old self).between(x, y) and (x, y) != (a, b) and (x, y) != (b, a))
+    }
+  }
+
   @commuting.add((min(a, b), max(a, b)))
 }
 
@@ -97,6 +109,9 @@ fn History.rank(self, command: Command) -> Size {
 
 // Whether `first` is in the history, and `second` is later or missing.
 pub fn History.precedes(self, first: Command, second: Command) -> Bool {
+  claim result
+    == any at, command in @commands { command == first and not @commands[..at + 1].has(second) }
+
   @rank(first) < @rank(second)
 }
 
