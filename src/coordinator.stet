@@ -2,8 +2,7 @@
 // or stall. Once a fast quorum has voted in that, it opens the next fast round.
 import ./ballots { Ballot, Config, Round, Tally, is_fast }
 import ./history {
-  Clash, Command, Conflicts, History, agreement_is_mutual, agreement_is_shared, agreement_lasts,
-  prefix_agrees,
+  Clash, Command, Conflicts, History, agreement_is_shared, agreement_lasts, prefix_agrees,
 }
 import ./messages { Message }
 import ./proofs/counting
@@ -236,6 +235,8 @@ pub fn safe_history(promises: Tally, config: Config) -> History {
   var safe = History.empty()
   for at, known in promises.ballots {
     invariant is_backed(promises, round, safe, config.conflicts)
+
+    // The pieces are compatible, so each join keeps all that came before.
     invariant if is_orderly(promises, round, config.conflicts) {
       every i in 0..at { keeps_shared(promises, round, i, safe, config.conflicts) }
     }

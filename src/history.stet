@@ -191,7 +191,6 @@ pub fn History.join(self, other: History) -> History {
 
   var joined = copy self
   for at, command in other.commands {
-    invariant @commands.is_prefix_of(joined.commands)
     invariant every a: Command { joined.has(a) == (@has(a) or other.rank(a) < at) }
     invariant every a: Command {
       every b: Command {

@@ -13,19 +13,6 @@ proof fn support_is_counted(
   }
 
   claim meets.count(meet => meet.has(command)) == tally.support(vote, command, conflicts)
-
-  counting.at_most(
-    meets,
-    meet => meet.has(command),
-    tally.ballots,
-    known => known is some(ballot) and ballot.supports(vote, command, conflicts),
-  )
-  counting.at_most(
-    tally.ballots,
-    known => known is some(ballot) and ballot.supports(vote, command, conflicts),
-    meets,
-    meet => meet.has(command),
-  )
 }
 
 // Whoever supports a command supports those that it depends on.
@@ -34,12 +21,5 @@ proof fn the_past_has_support(tally: Tally, vote: Ballot, command: Command, conf
     if conflicts.between(earlier, command) and vote.history.precedes(earlier, command) {
       tally.support(vote, command, conflicts) <= tally.support(vote, earlier, conflicts)
     }
-  } by {
-    counting.at_most(
-      tally.ballots,
-      known => known is some(ballot) and ballot.supports(vote, command, conflicts),
-      tally.ballots,
-      known => known is some(ballot) and ballot.supports(vote, earlier, conflicts),
-    )
   }
 }

@@ -98,8 +98,6 @@ proof fn joining_keeps_shared(
     )
   }
 
-  prove is_backed(promises, vote.round, shared, conflicts)
-  prove safe.is_prefix_of(joined, conflicts)
   prove every past: History {
     every command: Command {
       if past.agrees_on(safe, command, conflicts) { past.agrees_on(joined, command, conflicts) }
@@ -115,7 +113,6 @@ proof fn joining_keeps_shared(
       if shared.has(command) { vote.history.agrees_on(joined, command, conflicts) }
     } by {
       prefix_agrees(shared, vote.history, command, conflicts)
-      prefix_agrees(shared, joined, command, conflicts)
       agreement_is_shared(shared, vote.history, joined, command, conflicts)
     }
   }
@@ -173,8 +170,6 @@ proof fn supported_is_kept(
       known => known is some(ballot) and ballot.supports(vote, command, conflicts),
     )
     prove keeps_shared(promises, past.round, at, safe, conflicts)
-    agreement_is_mutual(past.history, vote.history, command, conflicts)
-    agreement_is_shared(vote.history, past.history, safe, command, conflicts)
   }
 }
 

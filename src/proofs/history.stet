@@ -23,7 +23,6 @@ pub proof fn meet_is_greatest_prefix(a: History, b: History, other: History, con
     if other.has(command) { a.agrees_on(b, command, conflicts) }
   } by {
     prefix_agrees(other, a, command, conflicts)
-    prefix_agrees(other, b, command, conflicts)
     agreement_is_shared(other, a, b, command, conflicts)
   }
 }
@@ -43,30 +42,6 @@ pub proof fn swaps_change_nothing(
   claim a.is_prefix_of(swapped, conflicts) and swapped.is_prefix_of(a, conflicts)
   claim a.clash_with(swapped, conflicts) is none
   claim (a.clash_with(other, conflicts) is none) == (swapped.clash_with(other, conflicts) is none)
-
-  prove every command: Command {
-    swapped.rank(command)
-      == if a.rank(command) == at {
-        at + 1
-      } else if a.rank(command) == at + 1 {
-        at
-      } else {
-        a.rank(command)
-      }
-  }
-}
-
-pub proof fn appending_extends(short: History, long: History, conflicts: Conflicts) {
-  require short.commands.is_prefix_of(long.commands)
-  claim short.is_prefix_of(long, conflicts)
-
-  prove every command: Command {
-    if short.has(command) {
-      long.rank(command) == short.rank(command)
-    } else {
-      long.rank(command) >= short.size()
-    }
-  }
 }
 
 // Appending commands never changes the past of an earlier one.
@@ -81,27 +56,7 @@ pub proof fn agreement_lasts(
   claim past.agrees_on(long, command, conflicts)
 
   prefix_agrees(short, long, command, conflicts)
-  agreement_is_mutual(past, short, command, conflicts)
   agreement_is_shared(short, past, long, command, conflicts)
-}
-
-pub proof fn agreement_is_mutual(a: History, b: History, command: Command, conflicts: Conflicts) {
-  require a.agrees_on(b, command, conflicts)
-  claim b.agrees_on(a, command, conflicts)
-
-  prefix_agrees(a, a, command, conflicts)
-  agreement_is_shared(a, b, a, command, conflicts)
-}
-
-pub proof fn agreement_keeps_order(
-  a: History,
-  b: History,
-  first: Command,
-  second: Command,
-  conflicts: Conflicts,
-) {
-  require a.agrees_on(b, first, conflicts), conflicts.between(first, second)
-  claim a.precedes(first, second) == b.precedes(first, second)
 }
 
 pub proof fn prefix_agrees(short: History, long: History, command: Command, conflicts: Conflicts) {

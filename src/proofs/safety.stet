@@ -5,7 +5,7 @@
 import ../acceptor { Acceptor }
 import ../ballots { Ballot, Config, Round, Tally, is_fast }
 import ../coordinator { Coordinator, is_covered, is_orderly }
-import ../history { Command, History, agreement_lasts, appending_extends }
+import ../history { Command, History, agreement_lasts }
 import ../learner { Learner }
 import ../messages { Message }
 import ./counting
@@ -130,7 +130,6 @@ pub proof fn World.appending_is_safe(self, round: Round, short: History, long: H
   require @is_safe(round, short), short.commands.is_prefix_of(long.commands)
   claim @is_safe(round, long)
 
-  appending_extends(short, long, @config.conflicts)
   prove every past: History {
     every command: Command {
       if past.agrees_on(short, command, @config.conflicts) {
@@ -155,17 +154,13 @@ proof fn World.promise_reports(
   require past.round < round, @may_vote(id, past, command)
   claim last_vote.round > past.round or last_vote.supports(past, command, @config.conflicts)
 
-  prove @is_true(:promise(id, round, last_vote))
-
   found = @sent.find_where(
     message => message is :vote(voter, vote)
       and voter == id
       and vote.supports(past, command, @config.conflicts)
   )
   if found is some(at) and @sent[at] is :vote(_, vote) {
-    prove fit_together(@sent[at], :promise(id, round, last_vote))
     if vote.round == last_vote.round {
-      appending_extends(vote.history, last_vote.history, @config.conflicts)
       agreement_lasts(past.history, vote.history, last_vote.history, command, @config.conflicts)
     }
   }
@@ -181,13 +176,6 @@ proof fn World.promises_are_orderly(self, round: Round, promises: Tally, earlier
   prove every id, known in promises.ballots {
     if known is some(vote) { @is_true(:promise(id, round, vote)) }
   }
-
-  growing_is_compatible(@config)
-  prove every a: Ballot {
-    every b: Ballot {
-      if @sent.has(:accept(a)) and @sent.has(:accept(b)) { fit_together(:accept(a), :accept(b)) }
-    }
-  }
 }
 
 proof fn growing_is_compatible(config: Config) {
@@ -196,12 +184,6 @@ proof fn growing_is_compatible(config: Config) {
       if a.round == b.round and (a.leads_to(b) or b.leads_to(a)) {
         a.history.is_compatible_with(b.history, config.conflicts)
       }
-    }
-  } by {
-    if a.leads_to(b) {
-      appending_extends(a.history, b.history, config.conflicts)
-    } else {
-      appending_extends(b.history, a.history, config.conflicts)
     }
   }
 }

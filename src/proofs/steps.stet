@@ -42,31 +42,11 @@ proof fn facts_last(before: World, after: World, reply: Message?) {
     every command: Command {
       if after.is_choosable(past, command) { before.is_choosable(past, command) }
     }
-  } by {
-    counting.at_most(
-      after.ids(),
-      id => after.may_vote(id, past, command),
-      before.ids(),
-      id => before.may_vote(id, past, command),
-    )
   }
 
   prove every past: Ballot {
     every command: Command {
       if before.is_chosen(past, command) { after.is_chosen(past, command) }
-    }
-  } by {
-    counting.at_most(
-      before.ids(),
-      id => before.has_voted(id, past, command),
-      after.ids(),
-      id => after.has_voted(id, past, command),
-    )
-  }
-
-  prove every a: Command {
-    every b: Command {
-      if before.is_decided(a, b) { after.is_decided(a, b) }
     }
   }
 }
@@ -99,13 +79,8 @@ proof fn next_vote_is_sound(
   require world.sent.has(message), acceptor.may_step(next, message, reply)
   claim acceptor.vote.leads_to(next.vote) and world.is_sound(next.vote)
 
-  prove world.is_true(message)
-
   if is_fast(acceptor.vote.round) and acceptor.vote.round == next.vote.round {
     world.appending_is_safe(next.vote.round, acceptor.vote.history, next.vote.history)
-  } else if next.vote != acceptor.vote and message is :accept(asked) {
-    prove if not is_fast(acceptor.vote.round) { fit_together(:accept(acceptor.vote), message) }
-    world.appending_is_safe(next.vote.round, asked.history, next.vote.history)
   }
 }
 
@@ -134,22 +109,6 @@ pub proof fn acceptor_step(
   prove every vote: Ballot {
     if before.is_sound(vote) { after.is_sound(vote) }
   }
-
-  prove every vote: Ballot {
-    if vote.leads_to(before.acceptors[id].vote) { vote.leads_to(next.vote) }
-  }
-
-  prove every earlier in before.sent { after.is_true(earlier) }
-  if reply is some(latest) {
-    prove after.is_true(latest)
-    prove every earlier in before.sent {
-      fit_together(earlier, latest) and fit_together(latest, earlier)
-    } by {
-      prove before.is_true(earlier)
-    }
-
-    prove fit_together(latest, latest)
-  }
 }
 
 // The coordinator only asks for what's safe, and only appends to it.
@@ -165,17 +124,12 @@ proof fn next_coordinator_is_explained(
   require coordinator.may_step(next, message, reply, world.config)
   claim world.explains_coordinator(next)
 
-  prove world.has_promises(next.round, next.promises)
-  prove world.has_votes(next.votes)
-
   if next.proposal is some(history) {
     if coordinator.proposal is some(shorter) {
       world.appending_is_safe(next.round, shorter, history)
     } else {
       world.covering_is_safe(next.round, next.promises, history)
     }
-
-    prove world.is_safe(next.round, history)
   }
 }
 
@@ -198,19 +152,6 @@ pub proof fn coordinator_step(
 
   facts_last(before, after, reply)
   next_coordinator_is_explained(before, coordinator, next, message, reply)
-  prove every vote: Ballot {
-    if before.is_sound(vote) { after.is_sound(vote) }
-  }
-
-  prove every earlier in before.sent { after.is_true(earlier) }
-  if reply is some(latest) {
-    prove after.is_true(latest)
-    prove every earlier in before.sent {
-      fit_together(earlier, latest) and fit_together(latest, earlier)
-    }
-
-    prove fit_together(latest, latest)
-  }
 }
 
 // What a quorum in a learner's tally supports has been chosen.
@@ -220,12 +161,5 @@ pub proof fn support_is_real(world: World, votes: Tally, vote: Ballot) {
     if votes.support(vote, command, world.config.conflicts) >= world.config.quorum(vote.round) {
       world.is_chosen(vote, command)
     }
-  } by {
-    counting.at_most(
-      votes.ballots,
-      known => known is some(ballot) and ballot.supports(vote, command, world.config.conflicts),
-      world.ids(),
-      id => world.has_voted(id, vote, command),
-    )
   }
 }
