@@ -20,6 +20,7 @@ data Options {
   loss: Percent = 0,          // the percentage of messages that are lost
   down: u16 = 0,              // this many of the last acceptors never answer
   retries: u16 = 1000,        // give up after this many retries in a row that teach nothing
+  steps: Bool,                // also draw a learner's history each time that it grows
   quiet: Bool,                // print only the outcome
 } where down <= acceptors, "--down is above --acceptors"
 
@@ -60,7 +61,10 @@ fn main() -> u8 {
 
   run = simulation.run(given, options.settings())
   io.with_stdout(add => {
-    if not options.quiet { report.tell_story(run, given.names, text => add(text)) }
+    if not options.quiet {
+      report.tell_story(run, given.names, options.steps, text => add(text))
+    }
+
     report.show_outcome(run, given.names, text => add(text))
   }) catch e {
     return report_error(3, "the output is incomplete: {e.text()}")

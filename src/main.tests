@@ -42,6 +42,14 @@ test "each learner's history is drawn, and --quiet leaves out the story" with sc
   })
 }
 
+test "--steps draws each history on the way" with scenarios {
+  with_tool(() => {
+    output = run_command("--steps --acceptors 1 --learners 1 --delay 1", input: "commands: a b")
+    expect output.stdout.contains("L1 learns [a], a quorum's common prefix\n\n            ●  a\n\n")
+    expect output.stdout.count("●") == 1 + 2 + 2
+  })
+}
+
 test "chosen orders collide only if they reorder conflicting commands" with scenarios {
   with_tool(() => {
     command = "--acceptors 2 --learners 1 --delay 1"

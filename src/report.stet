@@ -6,13 +6,16 @@ import ./diagram
 import ./history { History }
 import ./simulation { Event, Run }
 
-// What each node did, a line at a time.
-pub fn tell_story<E>(run: Run, names: [Text], print: fn(Str) fails E) {
+// What each node did, a line at a time, with a diagram at each step of learning if `draws_steps`.
+pub fn tell_story<E>(run: Run, names: [Text], draws_steps: Bool, print: fn(Str) fails E) {
   config = run.cluster.config
   print("Of {config.acceptor_count.with_noun("acceptor", "acceptors")}, a fast round needs ")
   print("{config.fast_quorum()} and a recovery round needs {config.majority()}.\n\ntick\n")
   for entry in run.story {
     print("{"{entry.tick}".pad_start(4)}  {describe(entry.event, names)}\n")
+    if draws_steps and entry.event is :learned(_, _, _, history) {
+      print("\n{indented(diagram.draw(history, config.conflicts, names), 12)}\n")
+    }
   }
 
   print("\n")
@@ -23,15 +26,18 @@ pub fn show_outcome<E>(run: Run, names: [Text], print: fn(Str) fails E) {
   for at, learner in run.cluster.learners {
     print("L{at + 1} learned {spell(learner.learned, names)}\n\n")
     picture = diagram.draw(learner.learned, run.cluster.config.conflicts, names)
-    for line in picture.lines() {
-      print(if line.is_empty() { "\n" } else { "  {line}\n" })
-    }
-
-    if not picture.is_empty() { print("\n") }
+    if not picture.is_empty() { print("{indented(picture, 2)}\n") }
   }
 
   collisions = run.collisions().with_noun("collision", "collisions")
   print("{collisions}, {run.timeouts().with_noun("timeout", "timeouts")}.\n")
+}
+
+fn indented(picture: Str, width: Size) -> Text {
+  margin = " ".repeat(width)
+  picture.lines()
+    .map(line => if line.is_empty() { Text("\n") } else { "{margin}{line}\n" })
+    .join("")
 }
 
 fn describe(event: Event, names: [Text]) -> Text {
