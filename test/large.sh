@@ -1,0 +1,20 @@
+#!/bin/sh
+# Runs the built program on far more commands, and far more acceptors, than a seminar would use.
+set -eu
+
+# Ten commands in a row commute, so the diagram is 60 layers of ten.
+{
+  echo "commands: $(seq -s ' ' -f 'c%g' 0 599)"
+  for first in $(seq 0 10 590); do
+    echo "commute: $(seq -s ' ' -f 'c%g' "$first" $((first + 9)))"
+  done
+} > layers
+
+"$PROGRAM" layers --quiet --loss 20 --down 1 > out
+sed -n '/^L1 /,/^L2 /p' out | grep '●' > first
+sed -n '/^L2 /,$p' out | grep '●' > second
+test "$(wc -l < first)" -eq 600
+cmp first second
+
+echo 'commands: a b c d' | "$PROGRAM" --quiet --acceptors 301 > out
+test "$(grep -c '●' out)" -eq 8
