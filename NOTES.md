@@ -5,6 +5,8 @@
   which never fails. Messages may be delayed, repeated or lost, and acceptors may be down.
 - It doesn't say whether a collision matters if a quorum agrees anyway. Any two incompatible
   histories that the coordinator sees in the current fast round start a recovery round.
+- "Each learned history" may mean each learner's last, or every one on the way. The last ones are
+  always drawn, and `--steps` draws the others too.
 
 ## Rules that must always hold
 1. A learner's history only ever grows: nothing is dropped, reordered or learned twice.
@@ -14,3 +16,17 @@
 5. Incompatible histories trigger a recovery round, and every command is learned in the end, if
    most acceptors are up and messages get through.
 6. A diagram shows exactly the order that a history fixes, so equal histories look the same.
+
+## Other rules
+- A name is any printable word without `#`, and case matters. Each command is listed once, above the
+  lines that use it, and there may be several `commands:` lines. Commuting isn't transitive.
+- Commands are proposed in the order listed, `--gap` ticks apart. That order doesn't bind the nodes.
+- Commands on an `A1:` line are proposed at tick 0, and reach that acceptor at once and without loss.
+- Even rounds are fast, and odd ones are recovery rounds. A recovery round's quorum is a majority,
+  and a fast round's is about three quarters: 3 of 3, 4 of 5 or 6 of 7.
+- While a command is unlearned, it and the coordinator's last request are sent again every
+  2 × `--delay` + 1 ticks. If the coordinator's oldest waiting command lacks a fast quorum at three
+  such retries in a row, a recovery round starts. That's counted as a timeout, and not a collision.
+- A recovery round lasts until a fast quorum has voted in it, so for good if too many are down.
+- The counts of nodes, ticks and retries in options go up to 65,535.
+- A diagram's rows are ordered by depth, and then as the commands were listed.
