@@ -112,6 +112,11 @@ pub spec fn Coordinator.sees_collision(self, message: Message, conflicts: Confli
 pub fn Coordinator.receive(edit self, message: Message, config: Config) -> Message? {
   claim (old self).may_step(self, message, result, config)
 
+  // It keeps each acceptor's latest vote in this round, to compare with those that follow.
+  claim if message is :vote(acceptor, vote) and vote.round == @round and @round == old @round {
+    @votes.ballots.get(acceptor) is some(some(known)) and not vote.is_newer_than(known)
+  }
+
   // Incompatible histories start a recovery round, and no other message ends a fast one.
   claim if is_fast(old @round) {
     (@round != old @round) == (old self).sees_collision(message, config.conflicts)
