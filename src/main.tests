@@ -66,6 +66,147 @@ test "chosen orders collide only if they reorder conflicting commands" with scen
   })
 }
 
+test "a history that no quorum shares is told as a join of the quorums' prefixes" with scenarios {
+  with_tool(() => {
+    story = """
+      Of 4 acceptors, a fast round needs 3 and a recovery round needs 3.
+
+      tick
+         0  a client proposes a
+         2  a client proposes b
+         4    A2 accepts [a] in round 0
+         4    A3 accepts [a] in round 0
+         4    A1 accepts [b] in round 0
+         5    A4 accepts [a] in round 0
+         5    A4 accepts [a b] in round 0
+         6    A3 accepts [a b] in round 0
+         7      L1 learns [a b] = [a] ⊔ [b], joining 2 quorums' common prefixes
+
+      L1 learned [a b]
+
+        ●  a
+
+        ●  b
+
+      0 collisions, 0 timeouts.
+
+      """
+    input = "commands: a b\ncommute: a b\n"
+    expect run_command("--acceptors 4 --learners 1 --loss 20 --seed 37", input: input)
+      == CommandResult { stdout: story }
+  })
+}
+
+fn lines_of_learning(command: Str, input: Str) -> List<Text> {
+  outcome = run_command(command, input: input)
+  expect outcome.exit_code == 0
+  outcome.stdout.lines().filter(line => line.contains(" learns ")).map(line => Text(line.trim()))
+}
+
+test "a quorum's prefix is told without what other quorums share" with scenarios {
+  with_tool(() => {
+    input =
+      "{bank}A1: open ann bob interest\nA2: open bob ann interest\nA3: open bob interest ann\n"
+    expect lines_of_learning("--seed 43", input) == [
+      "2      L1 learns [open], a quorum's common prefix",
+      "3      L1 learns [open bob], a quorum's common prefix",
+      "3      L2 learns [open], a quorum's common prefix",
+      "5      L2 learns [open ann], a quorum's common prefix",
+      "5      L2 learns [open ann bob] = [open ann] ⊔ [open bob], joining a quorum's common prefix",
+      "5      L1 learns [open bob ann] = [open bob] ⊔ [open ann], joining a quorum's common prefix",
+      "14      L2 learns [open ann bob interest], a quorum's common prefix",
+      "14      L1 learns [open bob ann interest], a quorum's common prefix",
+    ]
+  })
+}
+
+test "a quorum's prefix stops where its votes order a conflict differently" with scenarios {
+  with_tool(() => {
+    input = "commands: a b x\ncommute: a b\nA1: a x b\nA2: b x a\nA3: a b x\nA4: a b x\n"
+    expect lines_of_learning("--acceptors 4 --learners 1 --delay 1", input) == [
+      "1      L1 learns [a], a quorum's common prefix",
+      "1      L1 learns [a b] = [a] ⊔ [b], joining a quorum's common prefix",
+      "5      L1 learns [a b x], a quorum's common prefix",
+    ]
+  })
+}
+
+test "a join starts with what the learner knew, unless that's nothing" with scenarios {
+  with_tool(() => {
+    input = "commands: a b c\ncommute: a b c\n"
+    expect lines_of_learning("--acceptors 4 --learners 1 --loss 20 --seed 657", input) == [
+      "8      L1 learns [a b] = [a] ⊔ [b], joining 2 quorums' common prefixes",
+      "12      L1 learns [a b c] = [a b] ⊔ [c], joining a quorum's common prefix",
+    ]
+  })
+}
+
+test "prefixes are listed as their new commands stand in the arriving vote" with scenarios {
+  with_tool(() => {
+    input = "commands: a b c\ncommute: a b c\n"
+    expect lines_of_learning("--acceptors 4 --learners 1 --loss 20 --seed 510", input) == [
+      "11      L1 learns [b], a quorum's common prefix",
+      "17      L1 learns [b c a] = [b] ⊔ [c] ⊔ [a], joining 2 quorums' common prefixes",
+    ]
+  })
+}
+
+test "a prefix is told whole, with the commands that were known" with scenarios {
+  with_tool(() => {
+    input = "commands: a b\ncommute: a b\nA1: a b\nA2: b a\nA3: a b\n"
+    expect lines_of_learning("--acceptors 3 --learners 1 --delay 1", input) == [
+      "1      L1 learns [a], a quorum's common prefix",
+      "1      L1 learns [a b], a quorum's common prefix",
+    ]
+  })
+}
+
+test "--steps draws once for a vote that completes several quorums" with scenarios {
+  with_tool(() => {
+    story = """
+      Of 4 acceptors, a fast round needs 3 and a recovery round needs 3.
+
+      tick
+         0  a client proposes a
+         1    A1 accepts [a] in round 0
+         1    A4 accepts [a] in round 0
+         2  a client proposes b
+         2    A2 accepts [a] in round 0
+         4  a client proposes c
+         4    A2 accepts [a b] in round 0
+         5    A4 accepts [a b] in round 0
+         5    A1 accepts [a c] in round 0
+         6    A1 accepts [a c b] in round 0
+         6    A3 accepts [c] in round 0
+         7    A4 accepts [a b c] in round 0
+         8    A2 accepts [a b c] in round 0
+        11      L1 learns [a b c] = [a b] ⊔ [c], joining 2 quorums' common prefixes
+
+                  ●  a
+
+                  ●  b
+
+                  ●  c
+
+        14    A3 accepts [c b] in round 0
+
+      L1 learned [a b c]
+
+        ●  a
+
+        ●  b
+
+        ●  c
+
+      0 collisions, 0 timeouts.
+
+      """
+    input = "commands: a b c\ncommute: a b c\n"
+    expect run_command("--acceptors 4 --learners 1 --loss 20 --seed 536 --steps", input: input)
+      == CommandResult { stdout: story }
+  })
+}
+
 test "with no commands, nothing is learned" with scenarios {
   with_tool(() => {
     expect run_command("-q", input: "\u{feff}# Nothing yet\n")
