@@ -34,6 +34,15 @@ pub fn Model.is_prefix(self, short: [Command], long: [Command]) -> Bool {
   @spellings(long).any(spelling => spelling.first_items(short.size) == short)
 }
 
+// It's spelled in the first sequence's order.
+pub fn Model.greatest_common_prefix(self, sequences: [List<Command>]) -> List<Command> {
+  longest = @spellings(sequences[0])
+    .flat_map(spelling => List.filled_by(spelling.size + 1, size => copy spelling[..size]))
+    .filter(prefix => sequences.all(sequence => @is_prefix(prefix, sequence)))
+    .max_by(prefix => prefix.size) else panic("the empty sequence is a prefix of all")
+  sequences[0].filter(command => longest.has(command))
+}
+
 // Every sequence of different commands.
 pub fn all_sequences() -> List<List<Command>> {
   var found: List<List<Command>> = [[]], next = 0
