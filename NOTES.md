@@ -16,6 +16,9 @@
 5. Incompatible histories trigger a recovery round, and every command is learned in the end, if
    most acceptors are up and messages get through.
 6. A diagram shows exactly the order that a history fixes, so equal histories look the same.
+7. Whatever the story calls a quorum's common prefix is exactly the greatest common prefix of one
+   quorum's votes in one round.
+8. Every ⊔ equation in the story is true, and its left side is what the learner then knows.
 
 ## Other rules
 - A name is any printable word without `#`, and case matters. Each command is listed once, above the
@@ -28,5 +31,11 @@
   2 × `--delay` + 1 ticks. If the coordinator's oldest waiting command lacks a fast quorum at three
   such retries in a row, a recovery round starts. That's counted as a timeout, and not a collision.
 - A recovery round lasts until a fast quorum has voted in it, so for good if too many are down.
+- A vote that teaches a learner something gets one line. Of the votes that the learner holds from
+  that round, it shows each quorum's common prefix that has a new command: whole, spelled in the
+  arriving vote's order, and listed as their first new commands stand in that vote.
+- That line is `learns AFTER, a quorum's common prefix` if there's one such prefix, and it's all that
+  the learner now knows. Otherwise it's `learns AFTER = BEFORE ⊔ P ⊔ Q`, without BEFORE if that's
+  empty, and then `joining a quorum's common prefix` or `joining 2 quorums' common prefixes`.
 - The counts of nodes, ticks and retries in options go up to 65,535.
 - A diagram's rows are ordered by depth, and then as the commands were listed.

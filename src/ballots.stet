@@ -107,41 +107,78 @@ pub spec fn Tally.support(self, past: Ballot, command: Command, conflicts: Confl
   @ballots.count(known => known is some(ballot) and ballot.supports(past, command, conflicts))
 }
 
-// The join, over every group of `needed` ballots from the vote's round, of the prefix that the
-// group has in common with the vote.
-//
-// Trying each group would take exponential time. But all these meets are prefixes of the vote, so a
-// command is in their join just if enough of the pairwise meets have it.
-pub fn Tally.shared_prefix(self, vote: Ballot, needed: Int, conflicts: Conflicts) -> History {
-  claim result.is_prefix_of(vote.history, conflicts)
-  claim every a: Command {
-    result.has(a) == (vote.history.has(a) and @support(vote, a, conflicts) >= needed)
+// The prefix that each acceptor's ballot has in common with the vote, which is empty if it's from
+// another round.
+pub fn Tally.meets(self, vote: Ballot, conflicts: Conflicts) -> List<History> {
+  claim result.size == @ballots.size
+  claim every meet in result { meet.is_prefix_of(vote.history, conflicts) }
+  claim every at, known in @ballots {
+    every a: Command {
+      result[at].has(a) == (known is some(ballot) and ballot.supports(vote, a, conflicts))
+    }
   }
 
-  meets = @ballots.map(known => {
+  claim every a: Command { holders(result, a) == @support(vote, a, conflicts) } by {
+    support_is_counted(self, vote, result, a, conflicts)
+  }
+
+  @ballots.map(known => {
     if known is some(ballot) and ballot.round == vote.round {
       vote.history.meet(ballot.history, conflicts)
     } else {
       History.empty()
     }
   })
+}
+
+pub spec fn holders(histories: [History], command: Command) -> Int {
+  histories.count(history => history.has(command))
+}
+
+// The join, over every group of `needed` of these prefixes of `whole`, of the group's meet. It's
+// spelled in the whole's order.
+//
+// Trying each group would take exponential time. But all these meets are prefixes of the whole, so
+// a command is in their join just if enough of the prefixes have it.
+pub fn shared_by(needed: Int, prefixes: [History], whole: History) -> History {
+  claim every a: Command {
+    result.has(a) == (whole.has(a) and holders(prefixes, a) >= needed)
+  }
+
+  claim every conflicts: Conflicts {
+    if every prefix in prefixes { prefix.is_prefix_of(whole, conflicts) } {
+      result.is_prefix_of(whole, conflicts)
+    }
+  } by {
+    the_past_is_held(prefixes, whole, conflicts)
+  }
 
   var shared = History.empty()
-  for at, command in vote.history.commands {
-    invariant shared.is_prefix_of(vote.history, conflicts)
+  for at, command in whole.commands {
     invariant every a: Command {
-      shared.has(a)
-        == (vote.history.commands[..at].has(a) and @support(vote, a, conflicts) >= needed)
+      shared.has(a) == (whole.commands[..at].has(a) and holders(prefixes, a) >= needed)
     }
 
-    proof support_is_counted(self, vote, meets, command, conflicts)
-    prove every a: Command {
-      vote.history.commands[..at].has(a) == vote.history.precedes(a, command)
+    invariant every a: Command {
+      every b: Command {
+        if shared.has(a) and shared.has(b) { shared.precedes(a, b) == whole.precedes(a, b) }
+      }
     }
 
-    proof the_past_has_support(self, vote, command, conflicts)
-    if meets.count(meet => meet.has(command)) >= needed { shared.add(command) }
+    prove every a: Command { whole.commands[..at].has(a) == whole.precedes(a, command) }
+    if prefixes.count(prefix => prefix.has(command)) >= needed { shared.add(command) }
   }
 
   shared
+}
+
+// The join, over every group of `needed` ballots from the vote's round, of the prefix that the
+// group has in common with the vote.
+pub fn Tally.shared_prefix(self, vote: Ballot, needed: Int, conflicts: Conflicts) -> History {
+  claim result.is_prefix_of(vote.history, conflicts)
+  claim every a: Command {
+    result.has(a) == (vote.history.has(a) and @support(vote, a, conflicts) >= needed)
+  }
+
+  shared_by(needed, @meets(vote, conflicts), vote.history)
 }

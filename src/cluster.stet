@@ -125,10 +125,10 @@ pub fn Cluster.fire_timer(edit self) {
   )
 }
 
-// Returns the common prefix that the learner joined to its history, if that had anything new.
-pub fn Cluster.deliver_to_learner(edit self, id: MessageId, learner: Size) -> History? {
-  :vote(acceptor, vote) = @sent[id] else return none
-  chosen = @learners[learner].on_vote(acceptor, vote, @config)
+// Returns each quorum's common prefix that had anything new for the learner.
+pub fn Cluster.deliver_to_learner(edit self, id: MessageId, learner: Size) -> List<History> {
+  :vote(acceptor, vote) = @sent[id] else return []
+  prefixes = @learners[learner].on_vote(acceptor, vote, @config)
   proof steps.support_is_real(world_of(@config, @acceptors, @sent), @learners[learner].votes, vote)
-  chosen
+  prefixes
 }

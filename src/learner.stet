@@ -1,5 +1,5 @@
 // A learner learns each history that a quorum's votes in one round all extend.
-import ./ballots { Ballot, Config, Tally }
+import ./ballots { Ballot, Config, Tally, shared_by }
 import ./history { Command, History }
 
 pub type Learner { pub readonly learned: History, pub readonly votes: Tally }
@@ -12,8 +12,9 @@ pub fn Learner.new(config: Config) -> Learner {
   Learner { learned: History.empty(), votes: Tally.new(config) }
 }
 
-// Returns the common prefix that it joined to its history, if that had anything new.
-pub fn Learner.on_vote(edit self, acceptor: Size, vote: Ballot, config: Config) -> History? {
+// Returns each quorum's common prefix that had anything new for it. They're spelled in the vote's
+// order, and listed as their first new commands stand in it.
+pub fn Learner.on_vote(edit self, acceptor: Size, vote: Ballot, config: Config) -> List<History> {
   // A learner's history only ever grows.
   claim (old @learned).commands.is_prefix_of(@learned.commands)
 
@@ -32,11 +33,20 @@ pub fn Learner.on_vote(edit self, acceptor: Size, vote: Ballot, config: Config) 
 
   claim @votes == old @votes or @votes.ballots == (old @votes).ballots.with_item_at(acceptor, vote)
 
-  if not @votes.record(acceptor, vote) { return none }
+  if not @votes.record(acceptor, vote) { return [] }
 
   // Only the quorums that include this acceptor can have more in common than they had.
-  chosen = @votes.shared_prefix(vote, config.quorum(vote.round), config.conflicts)
+  meets = @votes.meets(vote, config.conflicts)
   known = @learned.size()
-  @learned = @learned.join(chosen)
-  if @learned.size() > known { chosen } else { none }
+  @learned = @learned.join(shared_by(config.quorum(vote.round), meets, vote.history))
+
+  // A new command was one vote short until now, so the votes that have it are exactly one quorum.
+  var prefixes = List<History>()
+  for command in @learned.commands[known..] {
+    if prefixes.any(prefix => prefix.has(command)) { continue }
+    quorum = meets.filter(meet => meet.has(command))
+    prefixes.push(shared_by(quorum.size, quorum, vote.history))
+  }
+
+  prefixes
 }

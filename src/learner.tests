@@ -3,20 +3,20 @@ import ./model { Few, Model, all_sequences, ballot, history_of }
 test "a fast quorum's common prefix is learned, however it's spelled" {
   config = Config { acceptor_count: 4, conflicts: Model { commuting: [(0, 1)] }.conflicts() }
   var learner = Learner.new(config)
-  expect learner.on_vote(0, ballot(0, [0, 1, 2]), config) is none
-  expect learner.on_vote(1, ballot(0, [1, 0, 3]), config) is none
-  expect learner.on_vote(2, ballot(0, [1]), config) == History.of([1])
-  expect learner.on_vote(3, ballot(0, [0, 1, 2]), config) == History.of([0, 1])
+  expect learner.on_vote(0, ballot(0, [0, 1, 2]), config).is_empty()
+  expect learner.on_vote(1, ballot(0, [1, 0, 3]), config).is_empty()
+  expect learner.on_vote(2, ballot(0, [1]), config) == [History.of([1])]
+  expect learner.on_vote(3, ballot(0, [0, 1, 2]), config) == [History.of([0, 1])]
   expect learner.learned == History.of([1, 0])
 }
 
 test "votes from different rounds don't make a quorum, and nor does one that's repeated" {
   config = Config { acceptor_count: 3, conflicts: Model { commuting: [] }.conflicts() }
   var learner = Learner.new(config)
-  expect learner.on_vote(0, ballot(0, [0]), config) is none
-  expect learner.on_vote(1, ballot(1, [0]), config) is none
-  expect learner.on_vote(1, ballot(1, [0]), config) is none
-  expect learner.on_vote(2, ballot(1, [0]), config) == History.of([0])
+  expect learner.on_vote(0, ballot(0, [0]), config).is_empty()
+  expect learner.on_vote(1, ballot(1, [0]), config).is_empty()
+  expect learner.on_vote(1, ballot(1, [0]), config).is_empty()
+  expect learner.on_vote(2, ballot(1, [0]), config) == [History.of([0])]
 }
 
 type OneOfFour = Int where 0 <= it < 4

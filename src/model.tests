@@ -37,9 +37,10 @@ pub fn Model.is_prefix(self, short: [Command], long: [Command]) -> Bool {
 // It's spelled in the first sequence's order.
 pub fn Model.greatest_common_prefix(self, sequences: [List<Command>]) -> List<Command> {
   longest = @spellings(sequences[0])
-    .flat_map(spelling => List.filled_by(spelling.size + 1, size => copy spelling[..size]))
-    .filter(prefix => sequences.all(sequence => @is_prefix(prefix, sequence)))
-    .max_by(prefix => prefix.size) else panic("the empty sequence is a prefix of all")
+      .flat_map(spelling => List.filled_by(spelling.size + 1, size => copy spelling[..size]))
+      .filter(prefix => sequences.all(sequence => @is_prefix(prefix, sequence)))
+      .max_by(prefix => prefix.size)
+    else panic("the empty sequence is a prefix of all")
   sequences[0].filter(command => longest.has(command))
 }
 

@@ -47,12 +47,23 @@ fn describe(event: Event, names: [Text]) -> Text {
       "  A{acceptor + 1} accepts {spell(vote.history, names)} in round {vote.round}"
     :began(round, cause) => "C {explain(cause, names)}, and prepares {name_round(round)}"
     :ordered(ballot) => "C asks for {spell(ballot.history, names)} in {name_round(ballot.round)}"
-    :learned(learner, before, chosen, after) => {
-      learns = "    L{learner + 1} learns {spell(after, names)}"
-      if after.size() == chosen.size() { return "{learns}, a quorum's common prefix" }
-      "{learns} = {spell(before, names)} ⊔ {spell(chosen, names)}, joining a quorum's common prefix"
-    }
+    :learned(learner, before, prefixes, after) =>
+      "    L{learner + 1} learns {derive(before, prefixes, after, names)}"
   }
+}
+
+// Says how a learner's history came from what it knew, and from quorums' common prefixes.
+fn derive(before: History, prefixes: [History], after: History, names: [Text]) -> Text {
+  learned = spell(after, names)
+  if prefixes is [only] and only.size() == after.size() {
+    return "{learned}, a quorum's common prefix"
+  }
+
+  var terms = prefixes.map(prefix => spell(prefix, names))
+  if before.size() > 0 { terms.insert(0, spell(before, names)) }
+  equation = "{learned} = {terms.join(" ⊔ ")}"
+  if prefixes.size == 1 { return "{equation}, joining a quorum's common prefix" }
+  "{equation}, joining {prefixes.size} quorums' common prefixes"
 }
 
 fn explain(cause: Cause, names: [Text]) -> Text {

@@ -27,7 +27,7 @@ pub type Event =
   | accepted(acceptor: Size, vote: Ballot)
   | began(round: Round, cause: Cause)
   | ordered(Ballot)
-  | learned(learner: Size, before: History, chosen: History, after: History)
+  | learned(learner: Size, before: History, prefixes: List<History>, after: History)
 
 pub data Entry { tick: Int, event: Event }
 
@@ -180,9 +180,10 @@ fn Simulation.deliver_to_coordinator(edit self, id: MessageId) {
 
 fn Simulation.deliver_to_learner(edit self, id: MessageId, learner: Size) {
   before = @cluster.learners[learner].learned
-  chosen = @cluster.deliver_to_learner(id, learner) else return
+  prefixes = @cluster.deliver_to_learner(id, learner)
+  if prefixes.is_empty() { return }
   @futile_retries = 0
-  @note(:learned(learner, before, chosen, @cluster.learners[learner].learned))
+  @note(:learned(learner, before, prefixes, @cluster.learners[learner].learned))
 }
 
 pub fn Run.collisions(self) -> Int {

@@ -12,14 +12,17 @@ proof fn support_is_counted(
     meets[at].has(command) == (known is some(ballot) and ballot.supports(vote, command, conflicts))
   }
 
-  claim meets.count(meet => meet.has(command)) == tally.support(vote, command, conflicts)
+  claim holders(meets, command) == tally.support(vote, command, conflicts)
 }
 
-// Whoever supports a command supports those that it depends on.
-proof fn the_past_has_support(tally: Tally, vote: Ballot, command: Command, conflicts: Conflicts) {
+// A prefix that has a command has those that it depends on.
+proof fn the_past_is_held(prefixes: [History], whole: History, conflicts: Conflicts) {
+  require every prefix in prefixes { prefix.is_prefix_of(whole, conflicts) }
   claim every earlier: Command {
-    if conflicts.between(earlier, command) and vote.history.precedes(earlier, command) {
-      tally.support(vote, command, conflicts) <= tally.support(vote, earlier, conflicts)
+    every command: Command {
+      if conflicts.between(earlier, command) and whole.precedes(earlier, command) {
+        holders(prefixes, command) <= holders(prefixes, earlier)
+      }
     }
   }
 }
