@@ -107,6 +107,22 @@ pub spec fn Tally.support(self, past: Ballot, command: Command, conflicts: Confl
   @ballots.count(known => known is some(ballot) and ballot.supports(past, command, conflicts))
 }
 
+pub spec fn extends(known: Ballot?, prefix: History, round: Round, conflicts: Conflicts) -> Bool {
+  known is some(ballot) and ballot.round == round and prefix.is_prefix_of(ballot.history, conflicts)
+}
+
+// Whether exactly a quorum of the round's ballots extend the prefix, and it's the greatest prefix
+// that those have in common.
+pub spec fn Tally.is_quorums_meet(self, prefix: History, round: Round, config: Config) -> Bool {
+  conflicts = config.conflicts
+  @ballots.count(known => extends(known, prefix, round, conflicts)) == config.quorum(round)
+    and every other: History {
+      other.is_prefix_of(prefix, conflicts) == every known in @ballots {
+        if extends(known, prefix, round, conflicts) { extends(known, other, round, conflicts) }
+      }
+    }
+}
+
 // The prefix that each acceptor's ballot has in common with the vote, which is empty if it's from
 // another round.
 pub fn Tally.meets(self, vote: Ballot, conflicts: Conflicts) -> List<History> {

@@ -35,6 +35,7 @@ pub type Cluster {
   claim every learner in @learners {
     world_of(@config, @acceptors, @sent).explains_learner(learner)
   }
+  claim every learner in @learners { learner.is_up_to_date(@config) }
 
 spec fn has_incompatible_votes(sent: [Message], round: Int, conflicts: Conflicts) -> Bool {
   any one in sent {

@@ -1,11 +1,25 @@
 // A learner learns each history that a quorum's votes in one round all extend.
-import ./ballots { Ballot, Config, Tally, shared_by }
-import ./history { Command, History }
+import ./ballots { Ballot, Config, Tally, extends, holders, shared_by }
+import ./history { Command, Conflicts, History, agreement_is_shared, meet_is_greatest_prefix }
+import ./proofs/counting
+
+part proofs/learner
 
 pub type Learner { pub readonly learned: History, pub readonly votes: Tally }
 
+// Whether it has learned every command that a quorum of the votes that it holds support.
+pub spec fn Learner.is_up_to_date(self, config: Config) -> Bool {
+  every past: Ballot {
+    every command: Command {
+      if @votes.support(past, command, config.conflicts) >= config.quorum(past.round) {
+        @learned.has(command)
+      }
+    }
+  }
+}
+
 pub fn Learner.new(config: Config) -> Learner {
-  claim result.learned.size() == 0
+  claim result.learned.size() == 0 and result.is_up_to_date(config)
   claim result.votes.ballots.size == config.acceptor_count
     and every known in result.votes.ballots { known is none }
 
@@ -15,6 +29,9 @@ pub fn Learner.new(config: Config) -> Learner {
 // Returns each quorum's common prefix that had anything new for it. They're spelled in the vote's
 // order, and listed as their first new commands stand in it.
 pub fn Learner.on_vote(edit self, acceptor: Size, vote: Ballot, config: Config) -> List<History> {
+  proved require @is_up_to_date(config)
+  claim @is_up_to_date(config)
+
   // A learner's history only ever grows.
   claim (old @learned).commands.is_prefix_of(@learned.commands)
 
@@ -33,19 +50,29 @@ pub fn Learner.on_vote(edit self, acceptor: Size, vote: Ballot, config: Config) 
 
   claim @votes == old @votes or @votes.ballots == (old @votes).ballots.with_item_at(acceptor, vote)
 
+  claim every prefix in result { @votes.is_quorums_meet(prefix, vote.round, config) }
+
   if not @votes.record(acceptor, vote) { return [] }
 
   // Only the quorums that include this acceptor can have more in common than they had.
   meets = @votes.meets(vote, config.conflicts)
   known = @learned.size()
   @learned = @learned.join(shared_by(config.quorum(vote.round), meets, vote.history))
+  proof recording_adds_one_supporter(old @votes, @votes, acceptor, vote, config.conflicts)
 
   // A new command was one vote short until now, so the votes that have it are exactly one quorum.
   var prefixes = List<History>()
   for command in @learned.commands[known..] {
-    if prefixes.any(prefix => prefix.has(command)) { continue }
+    invariant every prefix in prefixes { @votes.is_quorums_meet(prefix, vote.round, config) }
+
+    if prefixes.any(earlier => earlier.has(command)) { continue }
     quorum = meets.filter(meet => meet.has(command))
-    prefixes.push(shared_by(quorum.size, quorum, vote.history))
+    prefix = shared_by(quorum.size, quorum, vote.history)
+    prove not (old @learned).has(command) and @learned.has(command)
+    prove @votes.support(vote, command, config.conflicts) == config.quorum(vote.round)
+    proof held_by_all(meets, quorum, command)
+    proof supporters_share_their_meet(@votes, vote, command, prefix, config)
+    prefixes.push(prefix)
   }
 
   prefixes
