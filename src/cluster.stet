@@ -3,7 +3,7 @@
 import ./acceptor { Acceptor }
 import ./ballots { Config }
 import ./coordinator { Coordinator }
-import ./history { Command, Conflicts, History }
+import ./history { Command, Conflicts, History, prefixes_join_to }
 import ./learner { Learner }
 import ./messages { Message }
 import ./proofs/safety { World }
@@ -128,8 +128,40 @@ pub fn Cluster.fire_timer(edit self) {
 
 // Returns each quorum's common prefix that had anything new for the learner.
 pub fn Cluster.deliver_to_learner(edit self, id: MessageId, learner: Size) -> List<History> {
+  require learner < @learners.size
+
+  spec conflicts = (old @config).conflicts
+
+  // Each is the greatest common prefix of one quorum's votes, in the arriving vote's round.
+  claim every prefix in result {
+    @sent[id] is :vote(_, vote)
+      and @learners[learner].votes.is_quorums_meet(prefix, vote.round, @config)
+  }
+
+  // The learner now knows the smallest common extension of those and of what it knew.
+  claim every other: History {
+    @learners[learner].learned.is_prefix_of(other, conflicts)
+      == ((old @learners)[learner].learned.is_prefix_of(other, conflicts)
+        and every prefix in result { prefix.is_prefix_of(other, conflicts) })
+  }
+
   :vote(acceptor, vote) = @sent[id] else return []
   prefixes = @learners[learner].on_vote(acceptor, vote, @config)
   proof steps.support_is_real(world_of(@config, @acceptors, @sent), @learners[learner].votes, vote)
+  prove every prefix in prefixes { prefix.is_prefix_of(@learners[learner].learned, conflicts) } by {
+    steps.prefix_is_learned(
+      world_of(@config, @acceptors, @sent),
+      @learners[learner],
+      vote.round,
+      prefix,
+    )
+  }
+
+  proof prefixes_join_to(
+    @learners[learner].learned,
+    (old @learners)[learner].learned,
+    prefixes,
+    conflicts,
+  )
   prefixes
 }

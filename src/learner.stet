@@ -50,7 +50,12 @@ pub fn Learner.on_vote(edit self, acceptor: Size, vote: Ballot, config: Config) 
 
   claim @votes == old @votes or @votes.ballots == (old @votes).ballots.with_item_at(acceptor, vote)
 
+  // Each prefix is one quorum's, and together they have all that it learned.
   claim every prefix in result { @votes.is_quorums_meet(prefix, vote.round, config) }
+  claim every prefix in result { prefix.is_prefix_of(vote.history, config.conflicts) }
+  claim every a: Command {
+    @learned.has(a) == ((old @learned).has(a) or any prefix in result { prefix.has(a) })
+  }
 
   if not @votes.record(acceptor, vote) { return [] }
 
@@ -62,7 +67,18 @@ pub fn Learner.on_vote(edit self, acceptor: Size, vote: Ballot, config: Config) 
 
   // A new command was one vote short until now, so the votes that have it are exactly one quorum.
   var prefixes = List<History>()
-  for command in @learned.commands[known..] {
+  for at, command in @learned.commands[known..] {
+    invariant every prefix in prefixes { prefix.is_prefix_of(vote.history, config.conflicts) }
+    invariant every prefix in prefixes {
+      every a: Command {
+        if prefix.has(a) { @learned.has(a) }
+      }
+    }
+
+    invariant every a in @learned.commands[known..][..at] {
+      any prefix in prefixes { prefix.has(a) }
+    }
+
     invariant every prefix in prefixes { @votes.is_quorums_meet(prefix, vote.round, config) }
 
     if prefixes.any(earlier => earlier.has(command)) { continue }

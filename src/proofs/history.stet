@@ -14,6 +14,28 @@ pub proof fn join_is_smallest_extension(
   }
 }
 
+// A history is the join of any prefixes of it that have all its commands between them.
+pub proof fn prefixes_join_to(
+  whole: History,
+  first: History,
+  rest: [History],
+  conflicts: Conflicts,
+) {
+  require first.is_prefix_of(whole, conflicts)
+  require every prefix in rest { prefix.is_prefix_of(whole, conflicts) }
+  require every a: Command {
+    if whole.has(a) {
+      first.has(a) or any prefix in rest { prefix.has(a) }
+    }
+  }
+
+  claim every other: History {
+    whole.is_prefix_of(other, conflicts)
+      == (first.is_prefix_of(other, conflicts)
+        and every prefix in rest { prefix.is_prefix_of(other, conflicts) })
+  }
+}
+
 // The meet extends every common prefix.
 pub proof fn meet_is_greatest_prefix(a: History, b: History, other: History, conflicts: Conflicts) {
   require other.is_prefix_of(a, conflicts), other.is_prefix_of(b, conflicts)

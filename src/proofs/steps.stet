@@ -2,7 +2,7 @@
 import ../acceptor { Acceptor }
 import ../ballots { Ballot, Round, Tally, is_fast }
 import ../coordinator { Coordinator }
-import ../history { Command, History }
+import ../history { Command, History, prefix_agrees }
 import ../learner { Learner }
 import ../messages { Message }
 import ./counting
@@ -161,5 +161,39 @@ pub proof fn support_is_real(world: World, votes: Tally, vote: Ballot) {
     if votes.support(vote, command, world.config.conflicts) >= world.config.quorum(vote.round) {
       world.is_chosen(vote, command)
     }
+  }
+}
+
+// A quorum's prefix never orders a conflict differently from what a learner knew before.
+pub proof fn prefix_is_learned(world: World, learner: Learner, round: Round, prefix: History) {
+  spec conflicts = world.config.conflicts
+
+  require world.is_consistent(),
+    world.explains_learner(learner),
+    learner.is_up_to_date(world.config)
+  require learner.votes.is_quorums_meet(prefix, round, world.config)
+
+  claim prefix.is_prefix_of(learner.learned, conflicts)
+
+  spec past = Ballot { round, history: prefix }
+  support_is_real(world, learner.votes, past)
+  prove every a: Command {
+    if prefix.has(a) {
+      learner.votes.support(past, a, conflicts) >= world.config.quorum(round)
+    }
+  } by {
+    prove every other: History {
+      if prefix.is_prefix_of(other, conflicts) { prefix.agrees_on(other, a, conflicts) }
+    } by {
+      prefix_agrees(prefix, other, a, conflicts)
+    }
+  }
+
+  prove every a: Command {
+    every b: Command {
+      if conflicts.between(a, b) and prefix.precedes(a, b) { not learner.learned.precedes(b, a) }
+    }
+  } by {
+    world.one_order_is_chosen(a, b)
   }
 }
