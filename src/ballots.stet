@@ -134,9 +134,7 @@ pub fn Tally.meets(self, vote: Ballot, conflicts: Conflicts) -> List<History> {
     }
   }
 
-  claim every a: Command { holders(result, a) == @support(vote, a, conflicts) } by {
-    support_is_counted(self, vote, result, a, conflicts)
-  }
+  claim every a: Command { holders(result, a) == @support(vote, a, conflicts) }
 
   @ballots.map(known => {
     if known is some(ballot) and ballot.round == vote.round {

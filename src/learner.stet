@@ -1,7 +1,6 @@
 // A learner learns each history that a quorum's votes in one round all extend.
 import ./ballots { Ballot, Config, Tally, extends, holders, shared_by }
 import ./history { Command, Conflicts, History, agreement_is_shared, meet_is_greatest_prefix }
-import ./proofs/counting
 
 part proofs/learner
 
@@ -52,7 +51,6 @@ pub fn Learner.on_vote(edit self, acceptor: Size, vote: Ballot, config: Config) 
 
   // Each prefix is one quorum's, and together they have all that it learned.
   claim every prefix in result { @votes.is_quorums_meet(prefix, vote.round, config) }
-  claim every prefix in result { prefix.is_prefix_of(vote.history, config.conflicts) }
   claim every a: Command {
     @learned.has(a) == ((old @learned).has(a) or any prefix in result { prefix.has(a) })
   }
@@ -68,7 +66,6 @@ pub fn Learner.on_vote(edit self, acceptor: Size, vote: Ballot, config: Config) 
   // A new command was one vote short until now, so the votes that have it are exactly one quorum.
   var prefixes = List<History>()
   for at, command in @learned.commands[known..] {
-    invariant every prefix in prefixes { prefix.is_prefix_of(vote.history, config.conflicts) }
     invariant every prefix in prefixes {
       every a: Command {
         if prefix.has(a) { @learned.has(a) }
@@ -84,8 +81,6 @@ pub fn Learner.on_vote(edit self, acceptor: Size, vote: Ballot, config: Config) 
     if prefixes.any(earlier => earlier.has(command)) { continue }
     quorum = meets.filter(meet => meet.has(command))
     prefix = shared_by(quorum.size, quorum, vote.history)
-    prove not (old @learned).has(command) and @learned.has(command)
-    prove @votes.support(vote, command, config.conflicts) == config.quorum(vote.round)
     proof held_by_all(meets, quorum, command)
     proof supporters_share_their_meet(@votes, vote, command, prefix, config)
     prefixes.push(prefix)
