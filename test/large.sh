@@ -18,3 +18,8 @@ cmp first second
 
 echo 'commands: a b c d' | "$PROGRAM" --quiet --acceptors 301 > out
 test "$(grep -c '●' out)" -eq 8
+
+# There are far too many quorums to try each, and the story still tells them apart.
+printf 'commands: a b c d e f\ncommute: a b c d e f\n' |
+  "$PROGRAM" --acceptors 301 --gap 0 --seed 13 > out
+grep -qF "L1 learns [a c b] = [a] ⊔ [c] ⊔ [b], joining 2 quorums' common prefixes" out
