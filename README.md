@@ -35,7 +35,8 @@ meet. They have a smallest common extension, their join ⊔, unless they put two
 in opposite orders. A command that's missing counts as coming later.
 
 - In a **fast round**, each acceptor appends commands as they arrive, and votes for its history.
-- A **learner** takes the meet of each quorum's votes, and joins those to what it has learned.
+- A **learner** takes the meet of each quorum's votes, and joins those to what it has learned. The
+  story shows the ones that had something new, as in `L1 learns [a b] = [a] ⊔ [b]`.
 - If two votes have no join, that's a collision, and the **coordinator** starts a **recovery round**.
   It asks a majority for their votes, keeps all that may have been chosen, and orders the rest itself.
   Then a new fast round begins.
@@ -55,13 +56,17 @@ or lost. They assume that no node lies or forgets.
 - In a fast round, the coordinator starts a recovery round as soon as the latest votes that it has
   received from two acceptors are incompatible.
 - The meet is the greatest common prefix. The join is the smallest common extension, if there is one.
+- Each prefix that a learner reports is the greatest common prefix of a quorum of the votes that it
+  holds from one round. What it then knows is exactly the join of those and of what it knew before.
 
 ## What's only tested
 - That anything is learned at all: every command is, and no other, if most acceptors are up and
   retries get through.
 - That the proofs' definition of a prefix, by the order of conflicting pairs, allows no more than
   swaps do. Meets and joins are compared with a model that tries every swap of four commands.
-- Reading the input, the simulated network, the story and the diagrams.
+- That the story lists every quorum's prefix that has something new, once and in order, and puts the
+  equation into the right words. Its lines are compared with a model that tries every quorum.
+- Reading the input, the simulated network, the rest of the story and the diagrams.
 
 Time grows with about the cube of the number of commands: 1,000 take a few seconds with `--quiet`,
 and 2,500 about 40.
