@@ -214,6 +214,8 @@ test "with no commands, nothing is learned" with scenarios {
   })
 }
 
+const gave_up = "gpaxos: gave up before every command was learned (see --retries)\n"
+
 test "a majority is enough to learn, and without one the run gives up with 1" with scenarios {
   with_tool(() => {
     enough = run_command("--down 2", input: "commands: a")
@@ -223,10 +225,45 @@ test "a majority is enough to learn, and without one the run gives up with 1" wi
     expect run_command("--down 3 -q --learners 1", input: "commands: a") == CommandResult {
       exit_code: 1,
       stdout: "L1 learned []\n\n0 collisions, 1 timeout.\n",
-      stderr: "gpaxos: gave up before every command was learned (see --retries)\n",
+      stderr: gave_up,
     }
 
     expect run_command("bank --loss 100").exit_code == 1
+  })
+}
+
+test "learners that end apart each get their own diagram, and the run ends with 1" with scenarios {
+  with_tool(() => {
+    outcome = """
+      L1 learned [a]
+
+        ●  a
+
+      L2 learned [a b]
+
+        ●  a
+
+        ●  b
+
+      0 collisions, 0 timeouts.
+
+      """
+    input = "commands: a b\ncommute: a b\n"
+    expect run_command("-q --acceptors 3 --loss 20 --retries 0 --seed 5", input: input)
+      == CommandResult { exit_code: 1, stdout: outcome, stderr: gave_up }
+  })
+}
+
+test "--retries counts afresh once something is learned" with scenarios {
+  with_tool(() => {
+    // Each command needs one retry, at ticks 11 and 51.
+    input = "commands: a b\ncommute: a b\n"
+    expect lines_of_learning("--acceptors 3 --loss 20 --gap 40 --retries 1 --seed 1", input) == [
+      "6      L2 learns [a], a quorum's common prefix",
+      "18      L1 learns [a], a quorum's common prefix",
+      "47      L1 learns [a b], a quorum's common prefix",
+      "56      L2 learns [a b], a quorum's common prefix",
+    ]
   })
 }
 
