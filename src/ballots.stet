@@ -30,6 +30,8 @@ pub data Ballot { round: Round, history: History }
 // Compares two ballots from one node. Its history only grows within a round, so the longer is
 // newer.
 pub fn Ballot.is_newer_than(self, other: Ballot) -> Bool {
+  claim if @leads_to(other) { not result } else if other.leads_to(self) { result }
+
   (@round, @history.size()) > (other.round, other.history.size())
 }
 

@@ -1,7 +1,7 @@
 // All the nodes, and every message that they've sent. The caller plays the network: it may deliver
 // any sent message to any node, at any time and any number of times, but it can't make one up.
 import ./acceptor { Acceptor }
-import ./ballots { Config }
+import ./ballots { Config, Round, extends }
 import ./coordinator { Coordinator }
 import ./history { Command, Conflicts, History, prefixes_join_to }
 import ./learner { Learner }
@@ -73,6 +73,22 @@ pub proof fn learners_agree(cluster: Cluster, one: Size, other: Size) {
     and theirs.is_prefix_of(mine.join(theirs), conflicts)
 }
 
+// A learner has learned every history that a quorum of the votes that it holds from a round extend.
+pub proof fn quorums_are_learned(cluster: Cluster, learner: Size, round: Round, prefix: History) {
+  require learner < cluster.learners.size
+
+  spec conflicts = cluster.config.conflicts
+
+  require cluster.learners[learner].votes.ballots.count(
+    known => extends(known, prefix, round, conflicts)
+  ) >= cluster.config.quorum(round)
+
+  claim prefix.is_prefix_of(cluster.learners[learner].learned, conflicts)
+
+  spec world = world_of(cluster.config, cluster.acceptors, cluster.sent)
+  steps.prefix_is_learned(world, cluster.learners[learner], round, prefix)
+}
+
 pub fn Cluster.new(config: Config, learner_count: Size) -> Cluster {
   Cluster {
     config,
@@ -132,7 +148,16 @@ pub fn Cluster.deliver_to_learner(edit self, id: MessageId, learner: Size) -> Li
 
   spec conflicts = (old @config).conflicts
 
-  // Each is the greatest common prefix of one quorum's votes, in the arriving vote's round.
+  // The learner keeps a vote, unless it holds that one or a later one from the same acceptor.
+  spec held = (old @learners)[learner].votes.ballots
+  claim if @sent[id] is :vote(acceptor, vote)
+      and not (held[acceptor] is some(last) and vote.leads_to(last)) {
+    @learners[learner].votes.ballots == held.with_item_at(acceptor, vote)
+  } else {
+    @learners[learner].votes.ballots == held
+  }
+
+  // Each prefix is the greatest common prefix of one quorum's votes, in the arriving vote's round.
   claim every prefix in result {
     @sent[id] is :vote(_, vote)
       and @learners[learner].votes.is_quorums_meet(prefix, vote.round, @config)

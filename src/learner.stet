@@ -47,7 +47,13 @@ pub fn Learner.on_vote(edit self, acceptor: Size, vote: Ballot, config: Config) 
     }
   }
 
-  claim @votes == old @votes or @votes.ballots == (old @votes).ballots.with_item_at(acceptor, vote)
+  // It keeps the vote, unless the one that it holds from that acceptor is as new.
+  spec held = (old @votes).ballots
+  claim if held[acceptor] is some(last) and not vote.is_newer_than(last) {
+    @votes.ballots == held
+  } else {
+    @votes.ballots == held.with_item_at(acceptor, vote)
+  }
 
   // Each prefix is one quorum's, and together they have all that it learned.
   claim every prefix in result { @votes.is_quorums_meet(prefix, vote.round, config) }

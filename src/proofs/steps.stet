@@ -1,6 +1,6 @@
 // Each step of each node keeps the invariant in proofs/safety.
 import ../acceptor { Acceptor }
-import ../ballots { Ballot, Round, Tally, is_fast }
+import ../ballots { Ballot, Round, Tally, extends, is_fast }
 import ../coordinator { Coordinator }
 import ../history { Command, History, prefix_agrees }
 import ../learner { Learner }
@@ -171,7 +171,8 @@ pub proof fn prefix_is_learned(world: World, learner: Learner, round: Round, pre
   require world.is_consistent(),
     world.explains_learner(learner),
     learner.is_up_to_date(world.config)
-  require learner.votes.is_quorums_meet(prefix, round, world.config)
+  require learner.votes.ballots.count(known => extends(known, prefix, round, conflicts))
+    >= world.config.quorum(round)
 
   claim prefix.is_prefix_of(learner.learned, conflicts)
 
