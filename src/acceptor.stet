@@ -14,6 +14,7 @@ pub type Acceptor {
 // Round 0 needs no preparing, since nothing can have been chosen before it.
 pub fn Acceptor.new(id: Size) -> Acceptor {
   claim result.id == id and result.vote.round == 0
+  claim every command: Command { not result.knows_of(command) }
 
   Acceptor {
     id,
@@ -21,6 +22,10 @@ pub fn Acceptor.new(id: Size) -> Acceptor {
     vote: Ballot { round: 0, history: History.empty() },
     heard: History.empty(),
   }
+}
+
+pub spec fn Acceptor.knows_of(self, command: Command) -> Bool {
+  @heard.has(command) or @vote.history.has(command)
 }
 
 // The acceptor's side of Paxos: all that the cluster's safety needs of one step.
@@ -53,6 +58,13 @@ pub spec fn Acceptor.may_step(self, next: Acceptor, message: Message, reply: Mes
 // Returns the message that it sends in reply, if any.
 pub fn Acceptor.receive(edit self, message: Message) -> Message? {
   claim (old self).may_step(self, message, result)
+
+  // It never makes a command up.
+  claim every command: Command {
+    if @knows_of(command) or (result is some(reply) and reply.mentions(command)) {
+      (old self).knows_of(command) or message.mentions(command)
+    }
+  }
 
   match message {
     :propose(command) => @on_propose(command)

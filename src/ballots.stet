@@ -62,6 +62,10 @@ pub fn Tally.record(edit self, acceptor: Size, ballot: Ballot) -> Bool {
   true
 }
 
+pub spec fn Tally.mentions(self, command: Command) -> Bool {
+  any known in @ballots { known is some(ballot) and ballot.history.has(command) }
+}
+
 // The number of acceptors that it has heard from.
 pub fn Tally.size(self) -> Int { @ballots.count(known => known is not none) }
 

@@ -25,6 +25,25 @@ pub type Cluster {
       learner.learned.commands.is_prefix_of(@learners[at].learned.commands)
     }
   }
+  // Only proposed commands are learned, since no node or message has any other.
+  claim every command: Command {
+    if not @sent.has(:propose(command)) {
+      (every learner in @learners { not learner.learned.has(command) })
+        and (every acceptor in @acceptors { not acceptor.knows_of(command) })
+        and not @coordinator.knows_of(command)
+        and every message in @sent { not message.mentions(command) }
+    }
+  }
+  // Only a client proposes.
+  claim every method except [propose] {
+    every command: Command {
+      @sent.has(:propose(command)) == (old @sent).has(:propose(command))
+    }
+  }
+  // Nothing changes which commands conflict, or what has been sent.
+  claim every method {
+    identical(@config, old @config) and (old @sent).is_prefix_of(@sent)
+  }
   // A collision is only declared if two votes in the round before had no common extension.
   claim if @coordinator.cause is :collision(_, _, _) {
     has_incompatible_votes(@sent, @coordinator.round - 1, @config.conflicts)
@@ -90,6 +109,9 @@ pub proof fn quorums_are_learned(cluster: Cluster, learner: Size, round: Round, 
 }
 
 pub fn Cluster.new(config: Config, learner_count: Size) -> Cluster {
+  claim identical(result.config, config) and result.learners.size == learner_count
+  claim result.sent.is_empty()
+
   Cluster {
     config,
     acceptors: List.filled_by(config.acceptor_count, id => Acceptor.new(id)),
@@ -100,6 +122,8 @@ pub fn Cluster.new(config: Config, learner_count: Size) -> Cluster {
 }
 
 pub fn Cluster.propose(edit self, command: Command) {
+  claim @sent == old @sent + [:propose(command)]
+
   spec before = world_of(@config, @acceptors, @sent)
   @sent.push(:propose(command))
   proof steps.client_step(before, world_of(@config, @acceptors, @sent), command)

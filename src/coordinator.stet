@@ -34,6 +34,7 @@ pub type Coordinator {
 
 pub fn Coordinator.new(config: Config) -> Coordinator {
   claim result.round == 0 and result.cause is :start and result.has_heard_nobody(config)
+  claim every command: Command { not result.knows_of(command) }
 
   Coordinator {
     round: 0,
@@ -50,6 +51,12 @@ pub spec fn Coordinator.has_heard_nobody(self, config: Config) -> Bool {
     and @votes.ballots.size == config.acceptor_count
     and (every known in @promises.ballots { known is none })
     and (every known in @votes.ballots { known is none })
+}
+
+pub spec fn Coordinator.knows_of(self, command: Command) -> Bool {
+  @heard.has(command)
+    or @promises.mentions(command)
+    or (@proposal is some(history) and history.has(command))
 }
 
 // The coordinator's side of Paxos: all that the cluster's safety needs of one step. The timer
@@ -111,6 +118,13 @@ pub spec fn Coordinator.sees_collision(self, message: Message, conflicts: Confli
 // Returns the message that it sends in reply, if any.
 pub fn Coordinator.receive(edit self, message: Message, config: Config) -> Message? {
   claim (old self).may_step(self, message, result, config)
+
+  // It never makes a command up.
+  claim every command: Command {
+    if @knows_of(command) or (result is some(reply) and reply.mentions(command)) {
+      (old self).knows_of(command) or message.mentions(command)
+    }
+  }
 
   // It keeps each acceptor's latest vote in this round, to compare with those that follow.
   claim if message is :vote(acceptor, vote) and vote.round == @round and @round == old @round {
@@ -176,6 +190,9 @@ fn Coordinator.on_vote(edit self, acceptor: Size, vote: Ballot, config: Config) 
 pub fn Coordinator.on_timer(edit self, config: Config) -> Message {
   claim (old self).may_step(self, none, result, config)
   claim @round == old @round or @cause is :timeout(_)
+  claim every command: Command {
+    if @knows_of(command) or result.mentions(command) { (old self).knows_of(command) }
+  }
 
   history = @proposal else return :prepare(@round)
   if is_fast(@round) and @overdue_command(config) is some(command) {
@@ -234,12 +251,18 @@ fn find_collision(acceptor: Size, vote: Ballot, votes: Tally, config: Config) ->
 // compatible.
 pub fn safe_history(promises: Tally, config: Config) -> History {
   claim is_covered(promises, result, config.conflicts)
+  claim every command: Command {
+    if result.has(command) { promises.mentions(command) }
+  }
 
   round = promises.latest_round()
   needed = needed_support(promises, round)
   var safe = History.empty()
   for at, known in promises.ballots {
     invariant is_backed(promises, round, safe, config.conflicts)
+    invariant every command: Command {
+      if safe.has(command) { promises.mentions(command) }
+    }
 
     // The pieces are compatible, so each join keeps all that came before.
     invariant if is_orderly(promises, round, config.conflicts) {

@@ -47,6 +47,11 @@ pub fn Learner.on_vote(edit self, acceptor: Size, vote: Ballot, config: Config) 
     }
   }
 
+  // It never makes a command up.
+  claim every a: Command {
+    if @learned.has(a) { (old @learned).has(a) or vote.history.has(a) }
+  }
+
   // It keeps the vote, unless the one that it holds from that acceptor is as new.
   spec held = (old @votes).ballots
   claim if held[acceptor] is some(last) and not vote.is_newer_than(last) {

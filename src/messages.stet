@@ -9,3 +9,11 @@ pub type Message =
   | promise(acceptor: Size, round: Round, last_vote: Ballot)  // To the coordinator.
   | accept(Ballot)  // From the coordinator, to the acceptors.
   | vote(acceptor: Size, ballot: Ballot)  // To the learners and the coordinator.
+
+pub spec fn Message.mentions(self, command: Command) -> Bool {
+  match self {
+    :propose(proposed) => proposed == command
+    :prepare(_) => false
+    :promise(_, _, ballot) | :accept(ballot) | :vote(_, ballot) => ballot.history.has(command)
+  }
+}
