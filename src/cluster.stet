@@ -48,6 +48,14 @@ pub type Cluster {
   claim if @coordinator.cause is :collision(_, _, _) {
     has_incompatible_votes(@sent, @coordinator.round - 1, @config.conflicts)
   }
+  // The two commands that it names conflict, and the two acceptors voted for them in opposite
+  // orders.
+  claim if @coordinator.cause is :collision(one, other, clash) {
+    one != other
+      and @config.conflicts.between(clash.first, clash.second)
+      and has_ordered(@sent, one, @coordinator.round - 1, clash.first, clash.second)
+      and has_ordered(@sent, other, @coordinator.round - 1, clash.second, clash.first)
+  }
   // Paxos's invariant, which holds whatever the network does.
   claim world_of(@config, @acceptors, @sent).is_consistent()
   claim world_of(@config, @acceptors, @sent).explains_coordinator(@coordinator)
@@ -65,6 +73,21 @@ spec fn has_incompatible_votes(sent: [Message], round: Int, conflicts: Conflicts
         and b.round == round
         and not a.history.is_compatible_with(b.history, conflicts)
     }
+  }
+}
+
+spec fn has_ordered(
+  sent: [Message],
+  acceptor: Size,
+  round: Int,
+  first: Command,
+  second: Command,
+) -> Bool {
+  any message in sent {
+    message is :vote(voter, vote)
+      and voter == acceptor
+      and vote.round == round
+      and vote.history.precedes(first, second)
   }
 }
 

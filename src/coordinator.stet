@@ -115,6 +115,14 @@ pub spec fn Coordinator.sees_collision(self, message: Message, conflicts: Confli
   }
 }
 
+// Whether the votes are from one round, and only the first has the clash's order.
+pub spec fn disagree_on(clash: Clash, one: Ballot, other: Ballot, conflicts: Conflicts) -> Bool {
+  one.round == other.round
+    and conflicts.between(clash.first, clash.second)
+    and one.history.precedes(clash.first, clash.second)
+    and other.history.precedes(clash.second, clash.first)
+}
+
 // Returns the message that it sends in reply, if any.
 pub fn Coordinator.receive(edit self, message: Message, config: Config) -> Message? {
   claim (old self).may_step(self, message, result, config)
@@ -137,6 +145,16 @@ pub fn Coordinator.receive(edit self, message: Message, config: Config) -> Messa
   }
 
   claim if @round != old @round { (@cause is :collision(_, _, _)) == is_fast(old @round) }
+
+  // A collision names the vote's sender, another acceptor, and a conflict that they order
+  // differently.
+  claim if @round != old @round and @cause is :collision(one, other, clash) {
+    message is :vote(sender, vote)
+      and one == sender
+      and other != sender
+      and (old @votes).ballots.get(other) is some(some(theirs))
+      and disagree_on(clash, vote, theirs, config.conflicts)
+  }
 
   match message {
     :propose(command) => @on_propose(command)
@@ -232,6 +250,11 @@ fn find_collision(acceptor: Size, vote: Ballot, votes: Tally, config: Config) ->
   }
 
   claim result is none | some(:collision(_, _, _))
+  claim if result is some(:collision(one, other, clash)) {
+    one == acceptor
+      and votes.ballots.get(other) is some(some(theirs))
+      and disagree_on(clash, vote, theirs, config.conflicts)
+  }
 
   for other, history in votes.histories(vote.round) {
     if vote.history.clash_with(history, config.conflicts) is some(clash) {
