@@ -62,6 +62,17 @@ pub fn Tally.record(edit self, acceptor: Size, ballot: Ballot) -> Bool {
   true
 }
 
+// Whether this is `before` with the vote in it, or unchanged if that had the same vote or a later
+// one.
+pub spec fn Tally.is_updated(self, before: Tally, acceptor: Size, vote: Ballot) -> Bool {
+  known = before.ballots.get(acceptor) else return false
+  if known is some(held) and vote.leads_to(held) {
+    @ballots == before.ballots
+  } else {
+    @ballots == before.ballots.with_item_at(acceptor, vote)
+  }
+}
+
 pub spec fn Tally.mentions(self, command: Command) -> Bool {
   any known in @ballots { known is some(ballot) and ballot.history.has(command) }
 }
@@ -111,6 +122,16 @@ pub spec fn Ballot.supports(self, past: Ballot, command: Command, conflicts: Con
 
 pub spec fn Tally.support(self, past: Ballot, command: Command, conflicts: Conflicts) -> Int {
   @ballots.count(known => known is some(ballot) and ballot.supports(past, command, conflicts))
+}
+
+pub spec fn Tally.are_compatible(self, round: Round, conflicts: Conflicts) -> Bool {
+  every one in @ballots {
+    every other in @ballots {
+      if one is some(a) and other is some(b) and a.round == round and b.round == round {
+        a.history.is_compatible_with(b.history, conflicts)
+      }
+    }
+  }
 }
 
 pub spec fn extends(known: Ballot?, prefix: History, round: Round, conflicts: Conflicts) -> Bool {

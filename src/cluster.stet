@@ -1,7 +1,7 @@
 // All the nodes, and every message that they've sent. The caller plays the network: it may deliver
 // any sent message to any node, at any time and any number of times, but it can't make one up.
 import ./acceptor { Acceptor }
-import ./ballots { Config, Round, extends }
+import ./ballots { Config, Round, extends, is_fast }
 import ./coordinator { Coordinator }
 import ./history { Command, Conflicts, History, prefixes_join_to }
 import ./learner { Learner }
@@ -55,6 +55,10 @@ pub type Cluster {
       and @config.conflicts.between(clash.first, clash.second)
       and has_ordered(@sent, one, @coordinator.round - 1, clash.first, clash.second)
       and has_ordered(@sent, other, @coordinator.round - 1, clash.second, clash.first)
+  }
+  // A fast round never goes on with incompatible votes in the coordinator's hands.
+  claim if is_fast(@coordinator.round) {
+    @coordinator.votes.are_compatible(@coordinator.round, @config.conflicts)
   }
   // Paxos's invariant, which holds whatever the network does.
   claim world_of(@config, @acceptors, @sent).is_consistent()
@@ -161,6 +165,12 @@ pub fn Cluster.deliver_to_acceptor(edit self, id: MessageId, acceptor: Size) {
 }
 
 pub fn Cluster.deliver_to_coordinator(edit self, id: MessageId) {
+  // A vote in its round either ends that round, or is kept unless it holds a later one.
+  claim if @sent[id] is :vote(acceptor, vote) and vote.round == (old @coordinator).round {
+    @coordinator.round == vote.round + 1
+      or @coordinator.votes.is_updated((old @coordinator).votes, acceptor, vote)
+  }
+
   spec before = world_of(@config, @acceptors, @sent)
   reply = @coordinator.receive(@sent[id], @config)
   if reply is some(message) { @sent.push(message) }
@@ -196,12 +206,10 @@ pub fn Cluster.deliver_to_learner(edit self, id: MessageId, learner: Size) -> Li
   spec conflicts = (old @config).conflicts
 
   // The learner keeps a vote, unless it holds that one or a later one from the same acceptor.
-  spec held = (old @learners)[learner].votes.ballots
-  claim if @sent[id] is :vote(acceptor, vote)
-      and not (held[acceptor] is some(last) and vote.leads_to(last)) {
-    @learners[learner].votes.ballots == held.with_item_at(acceptor, vote)
+  claim if @sent[id] is :vote(acceptor, vote) {
+    @learners[learner].votes.is_updated((old @learners)[learner].votes, acceptor, vote)
   } else {
-    @learners[learner].votes.ballots == held
+    @learners == old @learners
   }
 
   // Each prefix is the greatest common prefix of one quorum's votes, in the arriving vote's round.

@@ -139,6 +139,15 @@ pub fn Coordinator.receive(edit self, message: Message, config: Config) -> Messa
     @votes.ballots.get(acceptor) is some(some(known)) and not vote.is_newer_than(known)
   }
 
+  // A vote that arrives late doesn't replace it.
+  claim if @round == old @round {
+    every acceptor, known in (old @votes).ballots {
+      if known is some(was) {
+        @votes.ballots.get(acceptor) is some(some(now)) and (now == was or now.is_newer_than(was))
+      }
+    }
+  }
+
   // Incompatible histories start a recovery round, and no other message ends a fast one.
   claim if is_fast(old @round) {
     (@round != old @round) == (old self).sees_collision(message, config.conflicts)
@@ -310,13 +319,7 @@ pub fn needed_support(promises: Tally, round: Round) -> Int {
 
 // Whether the round is fast, or else the votes from it are compatible, as they always are.
 pub spec fn is_orderly(promises: Tally, round: Round, conflicts: Conflicts) -> Bool {
-  is_fast(round) or every one in promises.ballots {
-    every other in promises.ballots {
-      if one is some(a) and other is some(b) and a.round == round and b.round == round {
-        a.history.is_compatible_with(b.history, conflicts)
-      }
-    }
-  }
+  is_fast(round) or promises.are_compatible(round, conflicts)
 }
 
 // Whether the history has each command, with its past, that enough of the latest votes share.
