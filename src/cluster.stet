@@ -3,7 +3,7 @@
 import ./acceptor { Acceptor }
 import ./ballots { Config, Round, extends, is_fast }
 import ./coordinator { Coordinator }
-import ./history { Command, Conflicts, History, prefixes_join_to }
+import ./history { Command, Conflicts, History, prefixes_are_swaps_and_appends, prefixes_join_to }
 import ./learner { Learner }
 import ./messages { Message }
 import ./proofs/safety { World }
@@ -117,6 +117,14 @@ pub proof fn learners_agree(cluster: Cluster, one: Size, other: Size) {
 
   claim mine.is_prefix_of(mine.join(theirs), conflicts)
     and theirs.is_prefix_of(mine.join(theirs), conflicts)
+
+  // The same, in the spec's own terms of swapping and appending.
+  claim if mine.join(theirs) returns both {
+    both.extends_by_swaps(mine, conflicts) and both.extends_by_swaps(theirs, conflicts)
+  }
+
+  prefixes_are_swaps_and_appends(mine, mine.join(theirs), conflicts)
+  prefixes_are_swaps_and_appends(theirs, mine.join(theirs), conflicts)
 }
 
 // A learner has learned every history that a quorum of the votes that it holds from a round extend.

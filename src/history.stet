@@ -3,7 +3,7 @@
 // A history is stored as one of its sequences. All that matters about that sequence is which
 // commands it has, and which of each two conflicting commands comes first.
 
-part proofs/history
+part proofs/history, proofs/swaps
 
 // A command's position in the user's list.
 pub type Command = Size
@@ -42,7 +42,36 @@ pub type History { pub readonly commands: List<Command> }
 // Two conflicting commands that one history puts in this order, and another the other way round.
 pub data Clash { first: Command, second: Command }
 
-// Whether `longer` is this history with more commands appended, up to swaps.
+// Swaps the neighbors at `at` and `at + 1` if they commute, and otherwise does nothing.
+pub spec fn History.after_swap(self, at: Int, conflicts: Conflicts) -> History {
+  claim result.size() == @size()
+
+  if not (0 <= at < @size() - 1) { return self }
+  (left, right) = (@commands[at], @commands[at + 1])
+  if conflicts.between(left, right) { return self }
+  History { commands: @commands.with_item_at(at, right).with_item_at(at + 1, left) }
+}
+
+pub spec fn History.after_swaps(self, positions: [Int], conflicts: Conflicts) -> History {
+  decreases positions.size
+  claim result.size() == @size()
+
+  first = positions.first() else return self
+  @after_swap(first, conflicts).after_swaps(positions[1..], conflicts)
+}
+
+// Unlike a List in code, this may be of any length.
+pub spec data Swaps { positions: List<Int> }
+
+// The spec's own definition: swaps can turn this history into `short`, followed by other commands.
+pub spec fn History.extends_by_swaps(self, short: History, conflicts: Conflicts) -> Bool {
+  any swaps: Swaps {
+    short.commands.is_prefix_of(@after_swaps(swaps.positions, conflicts).commands)
+  }
+}
+
+// Whether `longer` is this history with more commands appended, up to swaps. This is easier to
+// reason with than `extends_by_swaps`, and proofs/swaps shows that it's the same.
 pub spec fn History.is_prefix_of(self, longer: History, conflicts: Conflicts) -> Bool {
   (every command: Command {
     if @has(command) { longer.has(command) }
