@@ -112,6 +112,19 @@ pub spec fn History.agrees_on(
   }
 }
 
+// Whether a chain of commands leads from `first` to `last`, each of which conflicts with the next
+// and comes before it. proofs/swaps shows that these are just the orders that no swaps can change.
+pub spec fn History.fixes(self, first: Command, last: Command, conflicts: Conflicts) -> Bool {
+  decreases @rank(last)
+  claim if result { @has(last) and @precedes(first, last) }
+
+  @has(last) and any link: Command {
+    conflicts.between(link, last)
+      and @precedes(link, last)
+      and (link == first or @fixes(first, link, conflicts))
+  }
+}
+
 pub fn History.empty() -> History {
   claim every command: Command { not result.has(command) }
 

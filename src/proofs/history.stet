@@ -114,6 +114,26 @@ pub proof fn agreement_is_shared(
   }
 }
 
+// The order that a history fixes is transitive.
+pub proof fn chains_connect(history: History, last: Command, conflicts: Conflicts) {
+  decreases history.rank(last)
+  claim every first: Command {
+    every middle: Command {
+      if history.fixes(first, middle, conflicts) and history.fixes(middle, last, conflicts) {
+        history.fixes(first, last, conflicts)
+      }
+    }
+  } by {
+    prove every link: Command {
+      if history.precedes(link, last) and history.fixes(middle, link, conflicts) {
+        history.fixes(first, link, conflicts)
+      }
+    } by {
+      chains_connect(history, link, conflicts)
+    }
+  }
+}
+
 // Whether this history is `whole` without the commands of `taken`.
 spec fn History.is_rest_of(self, whole: History, taken: History) -> Bool {
   (every a: Command { @has(a) == (whole.has(a) and not taken.has(a)) }) and every a: Command {

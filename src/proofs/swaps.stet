@@ -29,6 +29,104 @@ pub proof fn equality_is_swaps(a: History, b: History, conflicts: Conflicts) {
   }
 }
 
+// A history fixes the order of two of its commands just if no swaps can change it.
+pub proof fn fixed_orders_survive_swaps(
+  history: History,
+  first: Command,
+  last: Command,
+  conflicts: Conflicts,
+) {
+  require history.has(last)
+  claim history.fixes(first, last, conflicts) == every swaps: Swaps {
+    history.after_swaps(swaps.positions, conflicts).precedes(first, last)
+  }
+
+  if history.fixes(first, last, conflicts) {
+    prove every swaps: Swaps {
+      history.after_swaps(swaps.positions, conflicts).precedes(first, last)
+    } by {
+      swaps_keep_order(history, swaps.positions, conflicts)
+      chains_keep_order(
+        history,
+        history.after_swaps(swaps.positions, conflicts),
+        first,
+        last,
+        conflicts,
+      )
+    }
+  } else {
+    the_past_can_lead(history, History { commands: [] }, 0, first, last, conflicts)
+  }
+}
+
+proof fn chains_keep_order(
+  short: History,
+  long: History,
+  first: Command,
+  last: Command,
+  conflicts: Conflicts,
+) {
+  require short.is_prefix_of(long, conflicts), short.fixes(first, last, conflicts)
+  decreases short.rank(last)
+  claim long.precedes(first, last)
+
+  prove every link: Command {
+    if short.precedes(link, last) and short.fixes(first, link, conflicts) {
+      long.precedes(first, link)
+    }
+  } by {
+    chains_keep_order(short, long, first, link, conflicts)
+  }
+}
+
+// Collects `last` and all that's fixed before it. That's a prefix, so swaps can bring it to the
+// front, ahead of `first`.
+proof fn the_past_can_lead(
+  history: History,
+  past: History,
+  done: Size,
+  first: Command,
+  last: Command,
+  conflicts: Conflicts,
+) {
+  require history.has(last), not history.fixes(first, last, conflicts)
+  require past.size() <= done <= history.size(), past.is_prefix_of(history, conflicts)
+  require every a: Command {
+    past.has(a) == (history.rank(a) < done and (a == last or history.fixes(a, last, conflicts)))
+  }
+
+  decreases history.size() - done
+  claim any swaps: Swaps {
+    not history.after_swaps(swaps.positions, conflicts).precedes(first, last)
+  }
+
+  if done == history.size() {
+    prefixes_are_swaps_and_appends(past, history, conflicts)
+    prove past.has(last) and (first == last or not past.has(first))
+    prove every other: History {
+      if past.commands.is_prefix_of(other.commands) { not other.precedes(first, last) }
+    }
+  } else {
+    next = history.commands[done]
+    prove history.rank(next) == done
+    if next == last or history.fixes(next, last, conflicts) {
+      prove not past.has(next)
+      longer = History { commands: past.commands + [next] }
+      chains_connect(history, last, conflicts)
+      prove every a: Command { longer.has(a) == (past.has(a) or a == next) }
+      prove every a: Command {
+        if conflicts.between(a, next) and history.precedes(a, next) {
+          history.fixes(a, next, conflicts) and past.has(a)
+        }
+      }
+
+      the_past_can_lead(history, longer, done + 1, first, last, conflicts)
+    } else {
+      the_past_can_lead(history, past, done + 1, first, last, conflicts)
+    }
+  }
+}
+
 proof fn swaps_keep_order(history: History, positions: [Int], conflicts: Conflicts) {
   decreases positions.size
 
