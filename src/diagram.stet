@@ -9,7 +9,9 @@
 //   │ │
 //   ●─╯  audit     after deposit, withdraw
 import unicode
-import ./history { Command, Conflicts, History }
+import ./history { Command, Conflicts, History, chains_connect }
+
+part proofs/diagram
 
 // A command, and the commands that it depends on with none between.
 data Step { command: Command, after: List<Command>, depth: Int }
@@ -17,18 +19,65 @@ data Step { command: Command, after: List<Command>, depth: Int }
 // Each column holds the command whose line runs down it, if any does.
 type Lanes = List<Command?>
 
+// Whether the history fixes this order, with no command fixed between the two.
+spec fn is_directly_before(
+  history: History,
+  first: Command,
+  last: Command,
+  conflicts: Conflicts,
+) -> Bool {
+  history.fixes(first, last, conflicts) and not any middle: Command {
+    history.fixes(first, middle, conflicts) and history.fixes(middle, last, conflicts)
+  }
+}
+
+spec fn Step.is_exact(self, history: History, conflicts: Conflicts) -> Bool {
+  every a: Command {
+    @after.has(a) == is_directly_before(history, a, @command, conflicts)
+  }
+}
+
 // The steps in an order that's the same for every spelling of the history.
 fn steps(history: History, conflicts: Conflicts) -> List<Step> {
+  // Each command has one step, which lists just the commands that are directly before it.
+  claim is_permutation(result.map(step => step.command), history.commands)
+  claim every step in result { step.is_exact(history, conflicts) }
+
   var found = List<Step>()
   var pasts = List<List<Bool>>()  // For each position, which earlier ones it depends on.
   for at, command in history.commands {
+    invariant found.size == at and pasts.size == at
+    invariant every i in 0..at { found[i].command == history.commands[i] }
+    invariant every each in found { each.is_exact(history, conflicts) }
+    invariant every i in 0..at { is_past(pasts[i], i, history, conflicts) }
+
     var past = List.filled(at, false), step = Step { command, after: [], depth: 0 }
     for earlier in reverse 0..at {
+      invariant past.size == at and step.command == command
+      invariant every i in earlier..at {
+        past[i] == history.fixes(history.commands[i], command, conflicts)
+      }
+
+      invariant every i in 0..earlier {
+        past[i] == leads_through(history, history.commands[i], earlier, command, conflicts)
+      }
+
+      invariant every a: Command {
+        step.after.has(a)
+          == (is_directly_before(history, a, command, conflicts)
+            and not history.commands[..earlier].has(a))
+      }
+
+      proof chains_split(history, earlier, at, conflicts)
       if past[earlier] or not conflicts.between(found[earlier].command, command) { continue }
       past[earlier] = true
       step.after.push(found[earlier].command)
       step.depth = max(step.depth, found[earlier].depth + 1)
+      spec before = past
       for index, is_in_past in pasts[earlier] {
+        invariant past.size == at
+        invariant every i in 0..at { past[i] == (before[i] or (i < index and pasts[earlier][i])) }
+
         if is_in_past { past[index] = true }
       }
     }
@@ -38,6 +87,7 @@ fn steps(history: History, conflicts: Conflicts) -> List<Step> {
     pasts.push(past)
   }
 
+  prove found.map(step => step.command) == history.commands
   found.sorted_by(step => (step.depth, step.command))
 }
 
