@@ -66,6 +66,22 @@ pub fn Acceptor.receive(edit self, message: Message) -> Message? {
     }
   }
 
+  // An acceptor that ignored everything would be safe too, so these say when it has to answer.
+  spec was = old self
+  claim if message is :propose(command)
+      and is_fast(was.promised)
+      and was.vote.round == was.promised {
+    @vote.history.has(command) and (@vote == was.vote or result == :vote(@id, @vote))
+  }
+
+  claim if message is :prepare(round) and round >= was.promised and round > was.vote.round {
+    result == :promise(@id, round, @vote)
+  }
+
+  claim if message is :accept(asked) and asked.round >= was.promised {
+    result == :vote(@id, @vote) and @vote.round == asked.round
+  }
+
   match message {
     :propose(command) => @on_propose(command)
     :prepare(round) => @on_prepare(round)

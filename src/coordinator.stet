@@ -1,6 +1,6 @@
 // The coordinator watches the votes of a fast round, and starts a recovery round if they collide
 // or stall. Once a fast quorum has voted in that, it opens the next fast round.
-import ./ballots { Ballot, Config, Round, Tally, is_fast }
+import ./ballots { Ballot, Config, Round, Tally, holders, is_fast }
 import ./history {
   Clash, Command, Conflicts, History, agreement_is_shared, agreement_lasts, prefix_agrees,
 }
@@ -165,6 +165,14 @@ pub fn Coordinator.receive(edit self, message: Message, config: Config) -> Messa
       and disagree_on(clash, vote, theirs, config.conflicts)
   }
 
+  // It keeps each promise until it has a majority's, and then asks for a history at once.
+  claim if message is :promise(acceptor, round, _)
+      and round == old @round
+      and (old @proposal) is none {
+    @promises.ballots.get(acceptor) is some(some(_))
+      and (result is some(:accept(_))) == (2 * @promises.size() > config.acceptor_count)
+  }
+
   match message {
     :propose(command) => @on_propose(command)
     :promise(acceptor, round, last_vote) => @on_promise(acceptor, round, last_vote, config)
@@ -219,6 +227,14 @@ pub fn Coordinator.on_timer(edit self, config: Config) -> Message {
   claim @round == old @round or @cause is :timeout(_)
   claim every command: Command {
     if @knows_of(command) or result.mentions(command) { (old self).knows_of(command) }
+  }
+
+  // A timeout only ends a fast round, and names a command that lacks a fast quorum.
+  claim if @round != old @round {
+    is_fast(old @round)
+      and @cause is :timeout(command)
+      and @knows_of(command)
+      and holders((old @votes).histories(old @round), command) < config.fast_quorum()
   }
 
   history = @proposal else return :prepare(@round)
