@@ -20,11 +20,7 @@ pub type Cluster {
   pub readonly sent: List<Message>,
 }
   // A learner's history only ever grows.
-  claim every method {
-    @learners.size == (old @learners).size and every at, learner in old @learners {
-      learner.learned.commands.is_prefix_of(@learners[at].learned.commands)
-    }
-  }
+  claim every method { only_grow(old @learners, @learners) }
   // Only proposed commands are learned, since no node or message has any other.
   claim every command: Command {
     if not @sent.has(:propose(command)) {
@@ -67,6 +63,12 @@ pub type Cluster {
     world_of(@config, @acceptors, @sent).explains_learner(learner)
   }
   claim every learner in @learners { learner.is_up_to_date(@config) }
+
+pub spec fn only_grow(before: [Learner], after: [Learner]) -> Bool {
+  after.size == before.size and every at, learner in before {
+    learner.learned.commands.is_prefix_of(after[at].learned.commands)
+  }
+}
 
 spec fn has_incompatible_votes(sent: [Message], round: Int, conflicts: Conflicts) -> Bool {
   any one in sent {

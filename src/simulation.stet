@@ -2,7 +2,7 @@
 // loss, so a run can be repeated.
 import random
 import ./ballots { Ballot, Config, Round }
-import ./cluster { Cluster, MessageId }
+import ./cluster { Cluster, MessageId, only_grow }
 import ./coordinator { Cause }
 import ./history { Command, History }
 import ./problem { Problem }
@@ -53,9 +53,35 @@ type Simulation {
   is_retry_due: Bool = false,
   futile_retries: Int = 0,
 }
+  // It only changes its cluster by that type's methods, so the learners' histories only grow.
+  claim every method {
+    identical(@cluster.config, (old @cluster).config)
+      and only_grow((old @cluster).learners, @cluster.learners)
+  }
+  // Only these methods bring in a command.
+  claim every method except [schedule_commands, schedule, perform, propose] {
+    every command: Command {
+      if @proposes(command) { (old self).proposes(command) }
+    }
+  }
+
+// Whether the command has been proposed, or is due to be.
+spec fn Simulation.proposes(self, command: Command) -> Bool {
+  @cluster.sent.has(:propose(command))
+    or any due in @agenda.items() { due.action == :propose(command) }
+}
 
 // Proposes each command in turn, and runs until the network falls quiet.
 pub fn run(problem: Problem, settings: Settings) -> Run {
+  // The cluster's claims are about the user's own conflicts, and all the learners.
+  claim identical(result.cluster.config.conflicts, problem.conflicts)
+  claim result.cluster.learners.size == settings.learners
+
+  // Only the commands that the user listed are learned.
+  claim every learner in result.cluster.learners {
+    every command in learner.learned.commands { command < problem.names.size }
+  }
+
   config = Config { acceptor_count: settings.acceptors, conflicts: problem.conflicts }
   var simulation = Simulation {
     settings,
@@ -65,6 +91,12 @@ pub fn run(problem: Problem, settings: Settings) -> Run {
 
   simulation.schedule_commands(problem)
   while simulation.agenda.pop(is_sooner) is some(due) {
+    invariant identical(simulation.cluster.config, config)
+      and simulation.cluster.learners.size == settings.learners
+    invariant every command: Command {
+      if simulation.proposes(command) { command < problem.names.size }
+    }
+
     simulation.now = due.tick
     simulation.perform(due.action)
   }
@@ -75,6 +107,10 @@ pub fn run(problem: Problem, settings: Settings) -> Run {
 // The orders of arrival that the user chose are played at tick 0, before the network delivers
 // anything.
 fn Simulation.schedule_commands(edit self, problem: Problem) {
+  claim every command: Command {
+    if @proposes(command) { (old self).proposes(command) or command < problem.names.size }
+  }
+
   for command in 0..problem.names.size {
     if problem.arrivals.any((_, commands) => commands.has(command)) { @perform(:propose(command)) }
   }
@@ -91,6 +127,10 @@ fn Simulation.schedule_commands(edit self, problem: Problem) {
 }
 
 fn Simulation.schedule(edit self, ticks_from_now: Int, action: Action) {
+  claim every command: Command {
+    if @proposes(command) { (old self).proposes(command) or action == :propose(command) }
+  }
+
   @agenda.push(Due { tick: @now + ticks_from_now, number: @scheduled, action }, is_sooner)
   @scheduled += 1
 }
@@ -98,6 +138,10 @@ fn Simulation.schedule(edit self, ticks_from_now: Int, action: Action) {
 fn Simulation.note(edit self, take event: Event) { @story.push(Entry { tick: @now, event }) }
 
 fn Simulation.perform(edit self, action: Action) {
+  claim every command: Command {
+    if @proposes(command) { (old self).proposes(command) or action == :propose(command) }
+  }
+
   first_new = @cluster.sent.size
   match action {
     :propose(command) => @propose(command)
@@ -107,7 +151,14 @@ fn Simulation.perform(edit self, action: Action) {
     :deliver(id, :learner(learner)) => @deliver_to_learner(id, learner)
   }
 
-  for id in first_new..@cluster.sent.size { @transmit(id) }
+  spec acted = self
+  for id in first_new..@cluster.sent.size {
+    invariant every command: Command {
+      if @proposes(command) { acted.proposes(command) }
+    }
+
+    @transmit(id)
+  }
 }
 
 fn Simulation.transmit(edit self, id: MessageId) {
