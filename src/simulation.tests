@@ -1,4 +1,5 @@
-import ./model { Model, all_sequences }
+import ./messages { Message }
+import ./model { Model, all_sequences, ballot }
 import ./problem
 import ./report
 
@@ -149,10 +150,11 @@ fn expected_line(
   }
 }
 
-// Plays a run a step at a time, and works out each line of learning from the votes, as a seminar
-// would by hand. Expects the story to have just those lines, and returns them.
-fn check_story(model: Model, settings: Settings) -> List<Text> {
-  given = problem_of(model)
+// One action of a run, and the messages that were first sent because of it.
+data Move { tick: Int, action: Action, sent: List<Message> }
+
+// Plays a run a step at a time.
+fn moves_of(given: Problem, settings: Settings) -> List<Move> {
   config = Config { acceptor_count: settings.acceptors, conflicts: given.conflicts }
   var simulation = Simulation {
     settings,
@@ -160,27 +162,202 @@ fn check_story(model: Model, settings: Settings) -> List<Text> {
     rng: random.new(settings.seed),
   }
 
-  var expected = List<Text>()
   simulation.schedule_commands(given)
+  var moves = simulation.cluster.sent.map(message => {
+    :propose(command) = message else panic("only clients act before the network starts")
+    Move { tick: 0, action: :propose(command), sent: [message] }
+  })
+
   while simulation.agenda.pop(is_sooner) is some(due) {
-    known = simulation.cluster.learners.map(learner => copy learner.learned.commands)
+    known = simulation.cluster.sent.size
     simulation.now = due.tick
     simulation.perform(due.action)
-    :deliver(id, :learner(at)) = due.action else continue
-    :vote(_, vote) = simulation.cluster.sent[id] else continue
-    learner = simulation.cluster.learners[at]
-    prefixes =
-      new_prefixes(model, learner.votes.ballots, vote, config.quorum(vote.round), known[at])
-    if prefixes.is_empty() { continue }
-    line = expected_line(model, known[at], prefixes, learner.learned.commands)
-    expected.push("{due.tick}      L{at + 1} learns {line}")
+    moves.push(Move { tick: due.tick, action: due.action, sent: simulation.cluster.sent[known..] })
   }
 
-  var story = ""
+  moves
+}
+
+// The wordings that would make a line of the story true. Only a collision may have several.
+type Wordings = List<Text>
+
+// Works out the story as a seminar would by hand, from the messages alone. It never looks inside a
+// node.
+type Narrator {
+  model: Model,
+  config: Config,
+  learners: List<Pupil>,
+  sent: List<Message> = [],
+  // The rest is what has reached the coordinator.
+  round: Round = 0,
+  votes: List<Ballot?>,
+  heard: List<Command> = [],
+  // The oldest command that lacked a quorum, at each retry in this round.
+  waits: List<Command> = [],
+}
+
+data Pupil { votes: List<Ballot?>, learned: List<Command> = [] }
+
+fn keep_latest(edit held: Ballot?, vote: Ballot) {
+  is_late = held is some(last)
+    and (last.round > vote.round
+      or (last.round == vote.round and last.history.commands.starts_with(vote.history.commands)))
+  if not is_late { held = vote }
+}
+
+fn round_name(round: Round) -> Text { "{["fast", "recovery"][round % 2]} round {round}" }
+
+fn Narrator.learns(edit self, at: Size, acceptor: Size, vote: Ballot) -> Wordings {
+  edit pupil = @learners[at]
+  keep_latest(edit pupil.votes[acceptor], vote)
+  before = copy pupil.learned
+  prefixes = new_prefixes(@model, pupil.votes, vote, @config.quorum(vote.round), before)
+  if prefixes.is_empty() { return [] }
+  for command in vote.history.commands {
+    if prefixes.any(prefix => prefix.has(command)) { pupil.learned.push_unique(command) }
+  }
+
+  ["    L{at + 1} learns {expected_line(@model, before, prefixes, pupil.learned)}"]
+}
+
+// Whether `first` has to come before `second` in every history that extends the vote.
+fn forces(model: Model, vote: Ballot?, first: Command, second: Command) -> Bool {
+  commands = vote?.history.commands else return false
+  at = commands.find(first) else return false
+  not model.commutes(first, second) and not commands[..at + 1].has(second)
+}
+
+fn Narrator.collisions(self, one: Size) -> Wordings {
+  var found: Wordings = []
+  for other, theirs in @votes {
+    for a, first in names {
+      for b, second in names {
+        if forces(@model, @votes[one], a, b) and forces(@model, theirs, b, a) {
+          found.push(
+            "sees a COLLISION (A{one + 1} puts {first} before {second}, A{other + 1} the reverse)"
+          )
+        }
+      }
+    }
+  }
+
+  found
+}
+
+fn Narrator.is_preparing(self) -> Bool {
+  @round > 0 and not @sent.any(message => message is :accept(asked) and asked.round == @round)
+}
+
+fn Narrator.hear(edit self, commands: [Command]) {
+  for command in commands { @heard.push_unique(command) }
+}
+
+// The reasons that a message gives the coordinator to end its round.
+fn Narrator.reasons(edit self, message: Message) -> Wordings {
+  match message {
+    :propose(command) => @hear([command])
+    :promise(_, round, vote) if round == @round and @is_preparing() => @hear(vote.history.commands)
+    :vote(acceptor, vote) if vote.round == @round => {
+      @hear(vote.history.commands)
+      keep_latest(edit @votes[acceptor], vote)
+      if @round % 2 == 0 { return @collisions(acceptor) }
+      if @votes.count(held => held is not none) == @config.fast_quorum() {
+        return ["has recovered"]
+      }
+    }
+    else => {}
+  }
+
+  []
+}
+
+fn Narrator.timeouts(edit self) -> Wordings {
+  if @round % 2 == 1 or @is_preparing() { return [] }
+  oldest = @heard.first_where(command => {
+    @votes.count(held => held is some(vote) and vote.history.has(command)) < @config.fast_quorum()
+  }) else return []
+
+  @waits.push(oldest)
+  if @waits.last_items(3) == [oldest, oldest, oldest] {
+    ["has waited too long for {names[oldest]}"]
+  } else {
+    []
+  }
+}
+
+fn Narrator.ends_round(edit self, reasons: Wordings) -> Wordings {
+  if reasons.is_empty() { return [] }
+  @round += 1
+  @votes = List.filled_by(@votes.size, _ => none)
+  @waits.clear()
+  reasons.map(reason => "C {reason}, and prepares {round_name(@round)}")
+}
+
+// A message isn't told if it's a repeat, or if it has the empty history that every node starts
+// with.
+fn Narrator.sends(self, message: Message) -> Wordings {
+  if @sent.has(message) { return [] }
+  match message {
+    :propose(command) => ["a client proposes {names[command]}"]
+    :vote(acceptor, vote) if vote != ballot(0, []) => [
+      "  A{acceptor + 1} accepts {spelled(vote.history.commands)} in round {vote.round}",
+    ]
+    :accept(asked) if asked != ballot(0, []) => [
+      "C asks for {spelled(asked.history.commands)} in {round_name(asked.round)}",
+    ]
+    else => []
+  }
+}
+
+// Returns the lines that the move should add to the story.
+fn Narrator.watch(edit self, move: Move) -> List<Wordings> {
+  var lines = List<Wordings>()
+  match move.action {
+    :deliver(id, :learner(at)) => if @sent[id] is :vote(acceptor, vote) {
+      lines.push(@learns(at, acceptor, vote))
+    }
+    :deliver(id, :coordinator) => {
+      reasons = @reasons(@sent[id])
+      lines.push(@ends_round(reasons))
+    }
+    :retry if not move.sent.is_empty() => {
+      reasons = @timeouts()
+      lines.push(@ends_round(reasons))
+    }
+    else => {}
+  }
+
+  for message in move.sent {
+    lines.push(@sends(message))
+    @sent.push(message)
+  }
+
+  tick = "{move.tick}".pad_start(4)
+  lines.filter(line => not line.is_empty()).map(line => line.map(wording => "{tick}  {wording}"))
+}
+
+// Expects the story to have just the narrator's lines, and returns them.
+fn check_story(model: Model, settings: Settings) -> List<Text> {
+  given = problem_of(model)
+  votes: List<Ballot?> = List.filled_by(settings.acceptors, _ => none)
+  var narrator = Narrator {
+    model,
+    config: Config { acceptor_count: settings.acceptors, conflicts: given.conflicts },
+    learners: List.filled(settings.learners, Pupil { votes }),
+    votes,
+  }
+
+  var expected = List<Wordings>(), story = ""
+  for move in moves_of(given, settings) { expected.append(narrator.watch(move)) }
   report.tell_story(run(given, settings), given.names, false, text => story.add(text))
-  expect story.lines().filter(line => line.contains(" learns ")).map(line => Text(line.trim()))
-    == expected
-  expected
+  (_, some(told)) = story.cut_text("\ntick\n") else panic("the story has no heading")
+  lines = told.trim_end().lines().map(line => Text(line))
+  for at, line in lines {
+    expect expected.get(at) is some(wordings) and wordings.has(line)
+  }
+
+  expect lines.size == expected.size
+  lines
 }
 
 test "the story tells each quorum's common prefix that's new, and its joins are true" (
@@ -206,5 +383,39 @@ test "such runs reach every form of that line, if most commands commute" {
 
   for joins in [1, 2] {
     expect lines.any(line => line.contains("joining 2 quorums'") and line.count("⊔") == joins)
+  }
+}
+
+test "each line of the story is true and none is missing, even if the run gives up" (
+  model: Model,
+  small: Small,
+  loss: Loss,
+  down: u16,
+  retries: Ticks,
+) {
+  _ = check_story(model, Settings {
+    ..small.settings(),
+    loss,
+    down: down % small.acceptors,
+    retries,
+  })
+}
+
+test "such runs reach each of the coordinator's lines, in later rounds too" {
+  lines = List
+    .filled_by(40, seed => {
+      small = Small { acceptors: 5, learners: 1, seed, delay: 4, gap: Ticks(seed % 13) }
+      check_story(
+        Model { commuting: [(0, 1)] },
+        Settings { ..small.settings(), loss: 30, down: u16(seed % 3) },
+      )
+    })
+    .flat_map(each => each)
+
+  for words in [
+    "COLLISION", "waited too long", "has recovered", "in recovery round", "in fast round",
+    "round 3",
+  ] {
+    expect lines.count(line => line.contains(words)) >= 5
   }
 }
