@@ -30,6 +30,8 @@
 - While a command is unlearned, it and the coordinator's last request are sent again every
   2 × `--delay` + 1 ticks. If the coordinator's oldest waiting command lacks a fast quorum at three
   such retries in a row, a recovery round starts. That's counted as a timeout, and not a collision.
+- Whenever a learner learns something, `--retries` counts afresh. If the retries had stopped while
+  that vote was on its way, they start again.
 - A recovery round lasts until a fast quorum has voted in it, so for good if too many are down.
 - A vote that teaches a learner something gets one line. Of the votes that the learner holds from
   that round, it shows each quorum's common prefix that has a new command: whole, spelled in the

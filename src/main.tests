@@ -267,6 +267,20 @@ test "--retries counts afresh once something is learned" with scenarios {
   })
 }
 
+test "retries go on if the last one teaches something after all" with scenarios {
+  with_tool(() => {
+    // The third retry, at tick 9, starts a recovery round, which outlasts the wait for a fourth.
+    command = "--acceptors 3 --delay 1 --loss 40 --retries 3 --seed 304"
+    expect lines_of_learning(command, "commands: a") == [
+      "13      L1 learns [a], a quorum's common prefix",
+      "18      L2 learns [a], a quorum's common prefix",
+    ]
+
+    generated = "--acceptors 2 --learners 8 --delay 2 --gap 6 --loss 6 --retries 2 --seed 18"
+    expect run_command(generated, input: "commands: a b c d").exit_code == 0
+  })
+}
+
 fn refusal(message: Str) -> CommandResult {
   CommandResult { exit_code: 2, stderr: "gpaxos: {message}\n" }
 }

@@ -234,6 +234,7 @@ fn Simulation.deliver_to_learner(edit self, id: MessageId, learner: Size) {
   prefixes = @cluster.deliver_to_learner(id, learner)
   if prefixes.is_empty() { return }
   @futile_retries = 0
+  @schedule_retry()  // The retries may have stopped while this vote was on its way.
   @note(:learned(learner, before, prefixes, @cluster.learners[learner].learned))
 }
 

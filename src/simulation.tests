@@ -1,5 +1,5 @@
 import ./messages { Message }
-import ./model { Model, all_sequences, ballot }
+import ./model { Few, Model, all_sequences, ballot, history_of }
 import ./problem
 import ./report
 
@@ -198,6 +198,23 @@ type Narrator {
 
 data Pupil { votes: List<Ballot?>, learned: List<Command> = [] }
 
+fn Narrator.new(model: Model, settings: Settings) -> Narrator {
+  votes: List<Ballot?> = List.filled_by(settings.acceptors, _ => none)
+  Narrator {
+    model,
+    config: Config { acceptor_count: settings.acceptors, conflicts: model.conflicts() },
+    learners: List.filled(settings.learners, Pupil { votes }),
+    votes,
+  }
+}
+
+fn Narrator.has_unlearned(self) -> Bool {
+  @sent.any(
+    message => message is :propose(command)
+      and @learners.any(pupil => not pupil.learned.has(command))
+  )
+}
+
 fn keep_latest(edit held: Ballot?, vote: Ballot) {
   is_late = held is some(last)
     and (last.round > vote.round
@@ -339,14 +356,7 @@ fn Narrator.watch(edit self, move: Move) -> List<Wordings> {
 // Expects the story to have just the narrator's lines, and returns them.
 fn check_story(model: Model, settings: Settings) -> List<Text> {
   given = problem_of(model)
-  votes: List<Ballot?> = List.filled_by(settings.acceptors, _ => none)
-  var narrator = Narrator {
-    model,
-    config: Config { acceptor_count: settings.acceptors, conflicts: given.conflicts },
-    learners: List.filled(settings.learners, Pupil { votes }),
-    votes,
-  }
-
+  var narrator = Narrator.new(model, settings)
   var expected = List<Wordings>(), story = ""
   for move in moves_of(given, settings) { expected.append(narrator.watch(move)) }
   report.tell_story(run(given, settings), given.names, false, text => story.add(text))
@@ -418,4 +428,118 @@ test "such runs reach each of the coordinator's lines, in later rounds too" {
   ] {
     expect lines.count(line => line.contains(words)) >= 5
   }
+}
+
+fn addressees(message: Message, settings: Settings) -> List<Node> {
+  var nodes = List<Node>()
+  if message is :propose(_) | :prepare(_) | :accept(_) {
+    for at in 0..settings.acceptors { nodes.push(:acceptor(at)) }
+  }
+
+  if message is :vote(_, _) {
+    for at in 0..settings.learners { nodes.push(:learner(at)) }
+  }
+
+  if message is :propose(_) | :promise(_, _, _) | :vote(_, _) { nodes.push(:coordinator) }
+  nodes
+}
+
+// Expects each message to reach each of its addressees once, and returns the ticks that each took.
+fn delays_without_loss(model: Model, small: Small) -> List<Int> {
+  settings = Settings { ..small.settings(), retries: 0 }
+  var on_the_way = Map<(Int, Node), Int>(), sent = 0, now = 0, delays = List<Int>()
+  for move in moves_of(problem_of(model), settings) {
+    expect move.tick >= now
+    now = move.tick
+    if move.action is :deliver(id, node) {
+      since = on_the_way.swap_remove((id, node)) else panic("that wasn't on its way there")
+      delays.push(now - since)
+    }
+
+    for message in move.sent {
+      for node in addressees(message, settings) { on_the_way[(sent, node)] = now }
+      sent += 1
+    }
+  }
+
+  expect on_the_way.is_empty()
+  delays
+}
+
+test "without loss, each message arrives once, within the delay" (model: Model, small: Small) {
+  expect delays_without_loss(model, small).all(ticks => 1 <= ticks <= small.delay)
+}
+
+const usual = Small { acceptors: 5, learners: 2, seed: 1, delay: 5, gap: 2 }
+
+expect Set.of(delays_without_loss(Model { commuting: [] }, usual)) == Set.of([1, 2, 3, 4, 5])
+
+// How many of 2,000 nodes a proposal reaches.
+fn reach(loss: Percent) -> Int {
+  settings = Settings { ..usual.settings(), acceptors: 1999, down: 1999, retries: 0, loss }
+  moves_of(problem.parse("commands: a"), settings).count(move => move.action is :deliver(_, _))
+}
+
+test "the share of messages that are lost is the one asked for" {
+  // Each range is three standard deviations either way.
+  expect 1967 <= reach(1) <= 1993
+  expect 1339 <= reach(30) <= 1461
+  expect reach(0) == 2000 and reach(100) == 0
+}
+
+test "commands are proposed a gap apart, but chosen arrivals come first, and can't be lost" (
+  small: Small,
+  loss: Percent,
+  chosen: List<Few>,
+) {
+  first = history_of(chosen).commands
+  line = "A{small.acceptors}: {first.map(command => names[command]).join(" ")}"
+  given = problem.parse("commands: a b c d\n{line}", small.acceptors)
+  var proposals = List<(Int, Command)>(), at_once = List<Event>()
+  for entry in run(given, Settings { ..small.settings(), loss, retries: 3 }).story {
+    match entry.event {
+      :proposed(command) => proposals.push((entry.tick, command))
+      else => if entry.tick == 0 { at_once.push(entry.event) }
+    }
+  }
+
+  expect proposals.sorted()
+    == List
+      .filled_by(4, at => (if first.has(at) { 0 } else { at * small.gap }, Command(at)))
+      .sorted()
+  expect proposals.filter(((_, command)) => not first.has(command)).is_sorted()
+  expect at_once == List.filled_by(
+    first.size,
+    at => Event.accepted(small.acceptors - 1, ballot(0, first[..at + 1])),
+  )
+}
+
+test "retries keep time while a command is unlearned, until enough in a row teach nothing" (
+  model: Model,
+  small: Small,
+  loss: Percent,
+  retries: Ticks,
+) {
+  settings = Settings { ..small.settings(), loss, retries }
+  var narrator = Narrator.new(model, settings), futile = 0, due: Int? = none
+  for move in moves_of(problem_of(model), settings) {
+    next = move.tick + 2 * small.delay + 1
+    lines = narrator.watch(move)
+    match move.action {
+      :propose(_) => due = due else next
+      :deliver(_, node) => if node is :learner(_) and not lines.is_empty() {
+        futile = 0
+        due = due else next
+      }
+      :retry => {
+        goes_on = narrator.has_unlearned() and futile < retries
+        expect move.tick == due and move.sent.is_empty() != goes_on
+        due = if goes_on { next } else { none }
+        if goes_on { futile += 1 }
+      }
+    }
+  }
+
+  expect due is none
+  expect futile == retries or not narrator.has_unlearned()
 }
