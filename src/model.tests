@@ -34,13 +34,20 @@ pub fn Model.is_prefix(self, short: [Command], long: [Command]) -> Bool {
   @spellings(long).any(spelling => spelling.first_items(short.size) == short)
 }
 
+fn Model.prefixes(self, sequence: [Command]) -> Set<List<Command>> {
+  Set.of(
+    @spellings(sequence)
+      .flat_map(spelling => List.filled_by(spelling.size + 1, size => copy spelling[..size]))
+  )
+}
+
 // It's spelled in the first sequence's order.
 pub fn Model.greatest_common_prefix(self, sequences: [List<Command>]) -> List<Command> {
-  longest = @spellings(sequences[0])
-      .flat_map(spelling => List.filled_by(spelling.size + 1, size => copy spelling[..size]))
-      .filter(prefix => sequences.all(sequence => @is_prefix(prefix, sequence)))
-      .max_by(prefix => prefix.size)
-    else panic("the empty sequence is a prefix of all")
+  var common = @prefixes(sequences[0])
+  for sequence in Set.of(sequences[1..]) { common = common.intersection(@prefixes(sequence)) }
+  candidates = common.keys()
+  longest =
+    candidates.max_by(prefix => prefix.size) else panic("the empty sequence is a prefix of all")
   sequences[0].filter(command => longest.has(command))
 }
 
