@@ -1,5 +1,7 @@
 // These tests run the real main on a simulated machine.
 import server/scenarios { CommandResult, run_command, start_command }
+import ./diagram
+import ./history { History }
 
 const bank = "commands: open ann bob interest\ncommute: ann bob\n"
 
@@ -278,6 +280,76 @@ test "retries go on if the last one teaches something after all" with scenarios 
 
     generated = "--acceptors 2 --learners 8 --delay 2 --gap 6 --loss 6 --retries 2 --seed 18"
     expect run_command(generated, input: "commands: a b c d").exit_code == 0
+  })
+}
+
+// The diagram of a history of the bank's commands, such as "open bob", and a blank line after it.
+fn bank_diagram(spelling: Str, margin: Size) -> Text {
+  given = problem.parse(bank)
+  commands: List<Size> =
+    spelling.words().map(name => given.names.find(name) else panic("not a command"))
+  if commands.is_empty() { return "" }
+  rows = diagram.draw(History.of(commands), given.conflicts, given.names).lines()
+  rows.map(row => "{"{" ".repeat(margin)}{row}".trim_end()}\n").join("") + "\n"
+}
+
+// Works out the rest of the output from the story, and returns how many commands each learner has.
+fn check_outcome(options: Str) -> List<Int> {
+  command = "bank --learners 3 {options}"
+  outcome = run_command(command)
+  (story, _) = outcome.stdout.cut_text("L1 learned ")
+  var learned = List.filled(3, Text("")), with_steps = ""
+  for line in story.lines() {
+    with_steps.add("{line}\n")
+    (learner, some(rest)) = line.cut_text(" learns [") else continue
+    (spelling, _) = rest.cut(']')
+    learned[Int(learner[learner.size - 1] - '1')] = spelling
+    with_steps.add("\n{bank_diagram(spelling, 12)}")
+  }
+
+  var ending = ""
+  for at, spelling in learned {
+    ending.add("L{at + 1} learned [{spelling}]\n\n{bank_diagram(spelling, 2)}")
+  }
+
+  ending.add("{story.count("COLLISION").with_noun("collision", "collisions")}, ")
+  ending.add("{story.count("waited too long").with_noun("timeout", "timeouts")}.\n")
+  sizes = learned.map(spelling => Int(spelling.words().count()))
+  verdict = if sizes == [4, 4, 4] {
+    CommandResult {}
+  } else {
+    CommandResult { exit_code: 1, stderr: gave_up }
+  }
+
+  expect outcome == CommandResult { ..verdict, stdout: "{story}{ending}" }
+  expect run_command("{command} --quiet") == CommandResult { ..verdict, stdout: ending }
+  expect run_command("{command} --steps")
+    == CommandResult { ..verdict, stdout: with_steps + ending }
+  sizes
+}
+
+type Handful = Int where 1 <= it <= 6
+
+test "the diagrams, the counts and the exit code follow from the story" (
+  acceptors: Handful,
+  retries: Handful,
+  loss: Percent,
+  seed: u32,
+) with scenarios {
+  with_tool(() => {
+    _ = check_outcome("--acceptors {acceptors} --retries {retries} --loss {loss} --seed {seed}")
+  })
+}
+
+test "in such runs, each learner is sometimes the only one left behind" with scenarios {
+  with_tool(() => {
+    runs = List.filled_by(
+      100,
+      seed => check_outcome("--acceptors 1 --retries 0 --loss 15 --seed {seed}"),
+    )
+    for behind in 0..3 {
+      expect runs.any(sizes => sizes[behind] == 3 and sizes.sum() == 11)
+    }
   })
 }
 
