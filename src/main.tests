@@ -374,6 +374,18 @@ test "bad input and bad options end with 2" with scenarios {
   })
 }
 
+test "each mistake in a line is explained" with scenarios {
+  with_tool(() => {
+    expect run_command("", input: "a b")
+      == refusal(`line 1: expected a line that starts with "commands:", "commute:" or "A1:"`)
+    expect run_command("", input: "commands: \u{1b}")
+      == refusal("line 1: a name has a character that can't be printed")
+    expect run_command("", input: "commands: a a") == refusal("line 1: a is listed twice")
+    expect run_command("", input: "commute:")
+      == refusal(`line 1: "commute:" needs at least two commands`)
+  })
+}
+
 test "a reader that goes away ends the tool with 141" with scenarios {
   with_tool(() => {
     process = start_command("bank")

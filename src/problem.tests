@@ -9,6 +9,36 @@ test "commuting isn't transitive" {
   expect parse("commands: a b c\ncommute: a b\ncommute: b c").conflicts.between(0, 2)
 }
 
+type Letter = a | b | c | d | e | f
+
+fn spelled(letters: [Letter]) -> Text {
+  Set.of(letters).keys().map(letter => letter.name).join(" ")
+}
+
+test "two commands commute just if a line has both" (
+  listed: List<Letter>,
+  groups: List<List<Letter>>,
+) {
+  order = Set.of(listed + Letter.all).keys()
+  var file = "commands: {spelled(order[..2])}\ncommands: {spelled(order[2..])}\n"
+  for group in groups {
+    if Set.of(group).size >= 2 {
+      file.add("commute: {spelled(group)}  # and not a b c d e f\n")
+    }
+  }
+
+  problem = parse(file)
+  expect problem.names.join(" ") == spelled(order)
+  for one, first in order {
+    for other, second in order {
+      commutes = one == other or groups.any(group => group.has(first) and group.has(second))
+      expect problem.conflicts.between(one, other) != commutes
+    }
+  }
+}
+
+expect parse("commands: a A x:1").names == ["a", "A", "x:1"]
+expect parse("commute: a b\ncommands: a b") fails BadLine { number: 1, mistake: :not_listed("a") }
 expect parse("").names == []
 expect parse("\na b") fails BadLine { number: 2, mistake: :unknown_heading }
 expect parse("command: a") fails BadLine { number: 1, mistake: :unknown_heading }
