@@ -126,6 +126,8 @@ pub proof fn learners_agree(cluster: Cluster, one: Size, other: Size) {
   }
 
   prefixes_are_swaps_and_appends(mine, mine.join(theirs), conflicts)
+
+  // The join starts with the first history, but it may take swaps to bring the second to the front.
   prefixes_are_swaps_and_appends(theirs, mine.join(theirs), conflicts)
 }
 

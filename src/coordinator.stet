@@ -308,9 +308,6 @@ pub fn safe_history(promises: Tally, config: Config) -> History {
   var safe = History.empty()
   for at, known in promises.ballots {
     invariant is_backed(promises, round, safe, config.conflicts)
-    invariant every command: Command {
-      if safe.has(command) { promises.mentions(command) }
-    }
 
     // The pieces are compatible, so each join keeps all that came before.
     invariant if is_orderly(promises, round, config.conflicts) {

@@ -53,7 +53,6 @@ fn steps(history: History, conflicts: Conflicts) -> List<Step> {
 
     var past = List.filled(at, false), step = Step { command, after: [], depth: 0 }
     for earlier in reverse 0..at {
-      invariant past.size == at and step.command == command
       invariant every i in earlier..at {
         past[i] == history.fixes(history.commands[i], command, conflicts)
       }
@@ -73,11 +72,7 @@ fn steps(history: History, conflicts: Conflicts) -> List<Step> {
       past[earlier] = true
       step.after.push(found[earlier].command)
       step.depth = max(step.depth, found[earlier].depth + 1)
-      spec before = past
       for index, is_in_past in pasts[earlier] {
-        invariant past.size == at
-        invariant every i in 0..at { past[i] == (before[i] or (i < index and pasts[earlier][i])) }
-
         if is_in_past { past[index] = true }
       }
     }

@@ -91,8 +91,6 @@ pub fn run(problem: Problem, settings: Settings) -> Run {
 
   simulation.schedule_commands(problem)
   while simulation.agenda.pop(is_sooner) is some(due) {
-    invariant identical(simulation.cluster.config, config)
-      and simulation.cluster.learners.size == settings.learners
     invariant every command: Command {
       if simulation.proposes(command) { command < problem.names.size }
     }
@@ -151,14 +149,7 @@ fn Simulation.perform(edit self, action: Action) {
     :deliver(id, :learner(learner)) => @deliver_to_learner(id, learner)
   }
 
-  spec acted = self
-  for id in first_new..@cluster.sent.size {
-    invariant every command: Command {
-      if @proposes(command) { acted.proposes(command) }
-    }
-
-    @transmit(id)
-  }
+  for id in first_new..@cluster.sent.size { @transmit(id) }
 }
 
 fn Simulation.transmit(edit self, id: MessageId) {

@@ -41,12 +41,6 @@ proof fn chains_split(history: History, earlier: Size, at: Size, conflicts: Conf
   }
 
   chains_connect(history, last, conflicts)
-  prove history.precedes(first, last)
-  prove every middle: Command {
-    if history.fixes(first, middle, conflicts) and history.fixes(middle, last, conflicts) {
-      is_indirect
-    }
-  }
 
   prove every middle: Command {
     every a: Command {

@@ -20,7 +20,6 @@ pub proof fn equality_is_swaps(a: History, b: History, conflicts: Conflicts) {
     == any swaps: Swaps { b.after_swaps(swaps.positions, conflicts) == a }
 
   prefixes_are_swaps_and_appends(a, b, conflicts)
-  prefixes_are_swaps_and_appends(b, a, conflicts)
   prove every swaps: Swaps {
     b.after_swaps(swaps.positions, conflicts).is_prefix_of(b, conflicts)
       and b.is_prefix_of(b.after_swaps(swaps.positions, conflicts), conflicts)
@@ -103,17 +102,12 @@ proof fn the_past_can_lead(
   if done == history.size() {
     prefixes_are_swaps_and_appends(past, history, conflicts)
     prove past.has(last) and (first == last or not past.has(first))
-    prove every other: History {
-      if past.commands.is_prefix_of(other.commands) { not other.precedes(first, last) }
-    }
   } else {
     next = history.commands[done]
-    prove history.rank(next) == done
     if next == last or history.fixes(next, last, conflicts) {
       prove not past.has(next)
       longer = History { commands: past.commands + [next] }
       chains_connect(history, last, conflicts)
-      prove every a: Command { longer.has(a) == (past.has(a) or a == next) }
       prove every a: Command {
         if conflicts.between(a, next) and history.precedes(a, next) {
           history.fixes(a, next, conflicts) and past.has(a)
@@ -145,7 +139,6 @@ proof fn swap_keeps_order(history: History, at: Int, conflicts: Conflicts) {
 }
 
 // An insertion sort: the first `done` commands are in place, and the next moves left until it is.
-// What it passes is later in `short` or missing from it, so it can't conflict with that.
 proof fn swaps_reach_prefix(short: History, long: History, done: Size, conflicts: Conflicts) {
   require short.is_prefix_of(long, conflicts), done <= short.size(), done <= long.size()
   require every at in 0..done { short.commands[at] == long.commands[at] }
@@ -155,20 +148,14 @@ proof fn swaps_reach_prefix(short: History, long: History, done: Size, conflicts
   )
   claim long.extends_by_swaps(short, conflicts)
 
-  if done == short.size() {
-    swaps_show_extension(short, long, Swaps { positions: [] }, conflicts)
-  } else {
+  if done < short.size() {
     at = long.rank(short.commands[done])
-    prove at >= done
     if at == done {
       swaps_reach_prefix(short, long, done + 1, conflicts)
     } else {
-      prove long.precedes(long.commands[at - 1], long.commands[at])
-      prove short.precedes(long.commands[at], long.commands[at - 1])
+      // Its left neighbor is later in `short` or missing from it, so the two can't conflict.
       prove not conflicts.between(long.commands[at - 1], long.commands[at])
       nearer = long.after_swap(at - 1, conflicts)
-      swap_keeps_order(long, at - 1, conflicts)
-      prove nearer.rank(short.commands[done]) == at - 1
       swaps_reach_prefix(short, nearer, done, conflicts)
       prove every rest: Swaps {
         if short.commands.is_prefix_of(nearer.after_swaps(rest.positions, conflicts).commands) {
