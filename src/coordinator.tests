@@ -50,6 +50,17 @@ test "a collision starts a recovery round, and a fast round follows it" {
   expect coordinator.cause == :recovered
 }
 
+test "recovery also orders a command that only a promise has mentioned" {
+  config = five_acceptors()
+  var coordinator = Coordinator.new(config)
+  _ = coordinator.receive(:vote(0, ballot(0, [2])), config)
+  _ = coordinator.receive(:vote(1, ballot(0, [3])), config)
+  _ = coordinator.receive(:promise(0, 1, ballot(0, [2])), config)
+  _ = coordinator.receive(:promise(1, 1, ballot(0, [3])), config)
+  expect coordinator.receive(:promise(2, 1, ballot(0, [3, 0])), config)
+    == :accept(ballot(1, [3, 2, 0]))
+}
+
 test "the timer repeats the last request, and gives up on a stuck fast round" {
   config = five_acceptors()
   var coordinator = Coordinator.new(config)

@@ -234,6 +234,22 @@ test "a majority is enough to learn, and without one the run gives up with 1" wi
   })
 }
 
+test "the story gives both quorums, and it's the last acceptors that are down" with scenarios {
+  with_tool(() => {
+    story = run_command("bank --acceptors 7 --down 2").stdout
+    expect story.starts_with("Of 7 acceptors, a fast round needs 6 and a recovery round needs 4.\n")
+    for number in 1..=7 { expect story.contains("A{number} accepts") == (number <= 5) }
+  })
+}
+
+test "by default, a run outlasts a network that loses nearly everything" with scenarios {
+  with_tool(() => {
+    command = "-q --acceptors 1 --learners 1 --loss 93"
+    expect run_command(command, input: "commands: a").exit_code == 0
+    expect run_command("{command} --retries 100", input: "commands: a").exit_code == 1
+  })
+}
+
 test "learners that end apart each get their own diagram, and the run ends with 1" with scenarios {
   with_tool(() => {
     outcome = """
