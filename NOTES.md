@@ -19,6 +19,8 @@
 7. Whatever the story calls a quorum's common prefix is exactly the greatest common prefix of one
    quorum's votes in one round.
 8. Every ⊔ equation in the story is true, and its left side is what the learner then knows.
+9. Only proposed commands are learned, and a learner never ignores a newer vote that reaches it.
+10. A collision names two conflicting commands, and two acceptors that put them in opposite orders.
 
 ## Other rules
 - A name is any printable word without `#`, and case matters. Each command is listed once, above the

@@ -43,30 +43,55 @@ in opposite orders. A command that's missing counts as coming later.
 
 In src/, history.stet has the order, and acceptor.stet, learner.stet and coordinator.stet have each
 node's rules. simulation.stet is the network, and proofs/safety.stet has the argument for agreement.
+proofs/swaps.stet ties the proofs' definitions to swaps.
 
 ## What's proved
 These hold for any number of nodes and commands, however messages are delayed, reordered, repeated
 or lost. They assume that no node lies or forgets.
 
+**Histories**
+- The proofs define a prefix by the order of conflicting pairs. That's exactly what swapping commuting
+  neighbors and appending give, and two histories are equal just if swaps turn one into the other.
+- The meet is the greatest common prefix. The join is the smallest common extension, if there is one.
+- Swapping two commuting neighbors gives a history that's compatible with just the same others.
+- For each command, a diagram is drawn from a list of those directly before it. That list is exact: it
+  has the commands that no swaps can move after it, and that have no command fixed in between.
+
+**Learners**
 - A learner's history only ever grows, and has no command twice.
+- It only has commands that the user listed, and that a client has proposed.
 - Any two learners' histories have a common extension, and never put conflicting commands in
   opposite orders.
-- Swapping two commuting neighbors gives an equal history, which is compatible with just the same
-  others. A collision is only declared if two votes from one round have no common extension.
-- In a fast round, the coordinator starts a recovery round as soon as the latest votes that it has
-  received from two acceptors are incompatible.
-- The meet is the greatest common prefix. The join is the smallest common extension, if there is one.
+- A learner keeps a vote that reaches it, unless it holds the same or a later one from that acceptor.
+  It has learned every history that a quorum of the votes that it holds from one round extend.
 - Each prefix that a learner reports is the greatest common prefix of a quorum of the votes that it
   holds from one round. What it then knows is exactly the join of those and of what it knew before.
 
+**Rounds**
+- A collision is only declared if two votes from one round have no common extension. The two commands
+  that it names conflict, and the two acceptors that it names put them in opposite orders in that round.
+- In a fast round, the coordinator starts a recovery round as soon as the latest votes that it has
+  received in that round from two acceptors are incompatible.
+- A fast round's only other ending is a timeout. That names a command which lacks a fast quorum in the
+  votes that the coordinator holds.
+- An acceptor that's voting in a fast round votes for each command that it receives. It answers each
+  request that it hasn't gone past, and the coordinator asks for a history once a majority has promised.
+
 ## What's only tested
-- That anything is learned at all: every command is, and no other, if most acceptors are up and
-  retries get through.
-- That the proofs' definition of a prefix, by the order of conflicting pairs, allows no more than
-  swaps do. Meets and joins are compared with a model that tries every swap of four commands.
-- That the story lists every quorum's prefix that has something new, once and in order, and puts the
-  equation into the right words. Its lines are compared with a model that tries every quorum.
-- Reading the input, the simulated network, the rest of the story and the diagrams.
+The proofs begin once the input has been read, and stop before anything is put into the story or drawn.
+
+- That a run ends, and that every command is learned, if most acceptors are up and retries get through.
+- That quorums are no larger than they need to be, and just when timeouts and recoveries happen.
+- The story. On runs of four commands, each line is compared with what a model works out from the
+  messages alone, by trying every quorum and every swap.
+- A diagram's strokes, its labels and the order of its rows, and that equal histories look the same. A
+  reader follows the strokes for every way that five commands can commute, and for random histories of
+  up to 16.
+- That each learner's diagram, `--steps`, `--quiet`, the counts and the exit code agree with the story.
+- Reading the input, and the simulated network's delays, losses and retries.
+
+Indexes and arithmetic are checked at run time where the compiler can't prove them safe, so it isn't
+proved that the program never panics.
 
 Time grows with about the cube of the number of commands: 1,000 take a few seconds with `--quiet`,
 and 2,500 about 40.
