@@ -216,6 +216,16 @@ test "with no commands, nothing is learned" with scenarios {
   })
 }
 
+test "a comment doesn't hide the lines after it, if they end in a carriage return" with scenarios {
+  with_tool(() => {
+    expected = run_command("bank")
+    expect run_command("", input: "commands: open ann bob interest  # A bank\rcommute: ann bob\r")
+      == expected
+    expect run_command("", input: "# A bank\rcommands: open ann bob interest\rcommute: ann bob\r")
+      == expected
+  })
+}
+
 const gave_up = "gpaxos: gave up before every command was learned (see --retries)\n"
 
 test "a majority is enough to learn, and without one the run gives up with 1" with scenarios {
