@@ -37,6 +37,34 @@ test "two commands commute just if a line has both" (
   }
 }
 
+// Every line ending that Unicode has.
+table Ending          | characters: Str {
+  line_feed           | "\n"
+  carriage_return     | "\r"
+  both                | "\r\n"
+  vertical_tab        | "\u{b}"
+  form_feed           | "\u{c}"
+  next_line           | "\u{85}"
+  line_separator      | "\u{2028}"
+  paragraph_separator | "\u{2029}"
+}
+
+test "each line is read and counted, however it ends and whether or not it has a comment" (
+  endings: [Ending; 4],
+  comments: [Bool; 4],
+) {
+  var file = ""
+  for at, line in ["commands: a b c", " ", "commute: a c", "A1: c b"] {
+    file.add("{line}{if comments[at] { " # note" } else { "" }}{endings[at].characters}")
+  }
+
+  problem = parse(file, 1)
+  expect problem.names == ["a", "b", "c"]
+  expect problem.conflicts.between(0, 1) and not problem.conflicts.between(0, 2)
+  expect problem.arrivals == Map.of_pairs([(0, [2, 1])])
+  expect parse("{file}oops", 1) fails BadLine { number: 5, mistake: :unknown_heading }
+}
+
 expect parse("commands: a A x:1").names == ["a", "A", "x:1"]
 expect parse("commute: a b\ncommands: a b") fails BadLine { number: 1, mistake: :not_listed("a") }
 expect parse("").names == []
