@@ -3,6 +3,7 @@
 //   commands: open deposit withdraw audit
 //   commute: deposit withdraw  # Each two on the line commute.
 //   A1: open withdraw deposit  # Optional: what acceptor 1 receives first.
+import unicode
 import ./history { Command, Conflicts }
 
 pub type Problem {
@@ -34,7 +35,7 @@ pub fn Mistake.message(self) -> Text {
 
 pub fn parse(text: Str, acceptor_count: Int = 0) -> Problem {
   var problem = Problem { names: [], conflicts: Conflicts.new(), arrivals: Map() }
-  for index, line in text.lines() {
+  for index, line in unicode.split_where(text.replace("\r\n", "\n"), ends_line) {
     (content, _) = line.cut('#')
     if content.is_blank() { continue }
     problem.read_line(content, acceptor_count) catch mistake {
@@ -44,6 +45,9 @@ pub fn parse(text: Str, acceptor_count: Int = 0) -> Problem {
 
   problem
 }
+
+// If any of Unicode's line endings were left out, a comment would hide the line after it.
+fn ends_line(char: Char) -> Bool { char is '\n'..='\r' | '\u{85}' | '\u{2028}' | '\u{2029}' }
 
 fn Problem.read_line(edit self, line: Str, acceptor_count: Int) {
   (heading, some(names)) = line.cut(':') else fail Mistake.unknown_heading
