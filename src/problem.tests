@@ -65,6 +65,15 @@ test "each line is read and counted, however it ends and whether or not it has a
   expect parse("{file}oops", 1) fails BadLine { number: 5, mistake: :unknown_heading }
 }
 
+test "any kind of space separates names, and may surround a heading or fill a line" {
+  space = each("\u{3000}", "\u{a0}", "\u{2009}", "\u{202f}", "\t")
+  problem = parse("commands: 甲 乙 丙\n \n commute : 甲 丙 \n A1 : 丙 乙".replace(" ", space), 1)
+  expect problem.names == ["甲", "乙", "丙"]
+  expect problem.conflicts.between(0, 1) and not problem.conflicts.between(0, 2)
+  expect problem.arrivals == Map.of_pairs([(0, [2, 1])])
+}
+
+expect parse("commands: a\u{a0}b c").names == ["a", "b", "c"]
 expect parse("commands: a A x:1").names == ["a", "A", "x:1"]
 expect parse("commute: a b\ncommands: a b") fails BadLine { number: 1, mistake: :not_listed("a") }
 expect parse("").names == []
