@@ -37,7 +37,7 @@ pub fn parse(text: Str, acceptor_count: Int = 0) -> Problem {
   var problem = Problem { names: [], conflicts: Conflicts.new(), arrivals: Map() }
   for index, line in unicode.split_where(text.replace("\r\n", "\n"), ends_line) {
     (content, _) = line.cut('#')
-    if content.is_blank() { continue }
+    if unicode.trim(content).is_empty() { continue }
     problem.read_line(content, acceptor_count) catch mistake {
       fail BadLine { number: index + 1, mistake }
     }
@@ -50,15 +50,16 @@ pub fn parse(text: Str, acceptor_count: Int = 0) -> Problem {
 fn ends_line(char: Char) -> Bool { char is '\n'..='\r' | '\u{85}' | '\u{2028}' | '\u{2029}' }
 
 fn Problem.read_line(edit self, line: Str, acceptor_count: Int) {
-  (heading, some(names)) = line.cut(':') else fail Mistake.unknown_heading
-  for name in names.words() {
+  (before, some(after)) = line.cut(':') else fail Mistake.unknown_heading
+  (heading, names) = (unicode.trim(before), unicode.words(after))
+  for name in names {
     if name.char_list().any(char => char.is_unsafe_to_print()) { fail Mistake.unprintable_name }
   }
 
-  match heading.trim() {
-    "commands" => for name in names.words() { @declare(name) }
+  match heading {
+    "commands" => for name in names { @declare(name) }
     "commute" => @let_commute(@look_up(names))
-    else => @set_arrivals(heading.trim(), names, acceptor_count)
+    else => @set_arrivals(heading, names, acceptor_count)
   }
 }
 
@@ -74,7 +75,7 @@ fn Problem.let_commute(edit self, group: [Command]) {
   }
 }
 
-fn Problem.set_arrivals(edit self, heading: Str, names: Str, acceptor_count: Int) {
+fn Problem.set_arrivals(edit self, heading: Str, names: [Str], acceptor_count: Int) {
   digits = heading.strip_prefix("A") else fail Mistake.unknown_heading
   number = digits.parse_digits(10) else fail Mistake.unknown_heading
   if not (1 <= number <= acceptor_count) { fail Mistake.no_such_acceptor(heading) }
@@ -83,9 +84,9 @@ fn Problem.set_arrivals(edit self, heading: Str, names: Str, acceptor_count: Int
   @arrivals[acceptor] = @look_up(names)
 }
 
-fn Problem.look_up(self, names: Str) -> List<Command> {
+fn Problem.look_up(self, names: [Str]) -> List<Command> {
   var commands = List<Command>()
-  for name in names.words() {
+  for name in names {
     command = @names.find(name) else fail Mistake.not_listed(name)
     if commands.has(command) { fail Mistake.repeated(name) }
     commands.push(command)
