@@ -80,6 +80,7 @@ expect parse("").names == []
 expect parse("\na b") fails BadLine { number: 2, mistake: :unknown_heading }
 expect parse("command: a") fails BadLine { number: 1, mistake: :unknown_heading }
 expect parse("commands: a\u{1b}[0m") fails BadLine { number: 1, mistake: :unprintable_name }
+expect parse("commands: a \u{200b} b") fails BadLine { number: 1, mistake: :unprintable_name }
 expect parse("commands: a\ncommands: a") fails BadLine { number: 2, mistake: :repeated("a") }
 expect parse("commands: a\ncommute: a a") fails BadLine { number: 2, mistake: :repeated("a") }
 expect parse("commands: a\ncommute: a b") fails BadLine { number: 2, mistake: :not_listed("b") }
