@@ -92,6 +92,15 @@ expect parse("A3:", 2) fails BadLine { number: 1, mistake: :no_such_acceptor("A3
 expect parse("A1:\nA1:", 2) fails BadLine { number: 2, mistake: :repeated("A1") }
 expect parse("Ax:", 2) fails BadLine { number: 1, mistake: :unknown_heading }
 
+// A soft hyphen, zero-width spaces and joiners, a Hangul filler, a variation selector and a tag.
+const unseen = "\u{ad}\u{200b}\u{200c}\u{200d}\u{2060}\u{feff}\u{3164}\u{fe0f}\u{e0067}"
+
+test "a name has to show something, but may have unseen characters, as emoji and Persian do" {
+  hidden = "{each(unseen.char_list())}{each(unseen.char_list())}"
+  expect parse("commands: {hidden}") fails BadLine { number: 1, mistake: :unprintable_name }
+  expect parse("commands: a{hidden}b").names == ["a{hidden}b"]
+}
+
 test "any text is read or refused, without a panic" (heading: Bool, text: Text) {
   _ = parse(if heading { "commands: {text}" } else { text }) catch _ { return }
 }
