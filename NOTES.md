@@ -26,7 +26,8 @@
 - A name is any printable word without `#`, and case matters. Each command is listed once, above the
   lines that use it, and there may be several `commands:` lines. Commuting isn't transitive.
 - A line, and any comment on it, ends at LF, CR, CR LF or any other of Unicode's line endings.
-  Any kind of space separates names, including a no-break space.
+  Any kind of space separates names, including a no-break space. A zero-width space doesn't, and a
+  name that has only such unseen characters is refused.
 - Commands are proposed in the order listed, `--gap` ticks apart. That order doesn't bind the nodes.
 - Commands on an `A1:` line are proposed at tick 0, and reach that acceptor at once and without loss.
 - Even rounds are fast, and odd ones are recovery rounds. A recovery round's quorum is a majority,

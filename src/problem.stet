@@ -53,7 +53,7 @@ fn Problem.read_line(edit self, line: Str, acceptor_count: Int) {
   (before, some(after)) = line.cut(':') else fail Mistake.unknown_heading
   (heading, names) = (unicode.trim(before), unicode.words(after))
   for name in names {
-    if name.char_list().any(char => char.is_unsafe_to_print()) { fail Mistake.unprintable_name }
+    if not is_printable(name) { fail Mistake.unprintable_name }
   }
 
   match heading {
@@ -61,6 +61,12 @@ fn Problem.read_line(edit self, line: Str, acceptor_count: Int) {
     "commute" => @let_commute(@look_up(names))
     else => @set_arrivals(heading, names, acceptor_count)
   }
+}
+
+fn is_printable(name: Str) -> Bool {
+  chars = name.char_list()
+  chars.all(char => not char.is_unsafe_to_print())
+    and chars.any(char => not unicode.is_default_ignorable(char))
 }
 
 fn Problem.declare(edit self, name: Str) {
