@@ -2,7 +2,8 @@
 // or stall. Once a fast quorum has voted in that, it opens the next fast round.
 import ./ballots { Ballot, Config, Round, Tally, holders, is_fast }
 import ./history {
-  Clash, Command, Conflicts, History, agreement_is_shared, agreement_lasts, prefix_agrees,
+  Clash, Command, Conflicts, History, agreement_is_mutual, agreement_is_shared, agreement_lasts,
+  prefix_agrees,
 }
 import ./messages { Message }
 import ./proofs/counting

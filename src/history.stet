@@ -9,14 +9,18 @@ part proofs/history, proofs/swaps
 pub type Command = Size
 
 // Says which commands conflict. Two different commands do, unless they're declared to commute.
-pub type Conflicts { commuting: Set<(Command, Command)> }
+pub type Conflicts {
+  // A pair's row is its later command, and its column the earlier. A pair that's outside the table
+  // conflicts. Each meet may look up most pairs, which is too many to hash.
+  commuting: List<List<Bool>>,
+}
 
 pub fn Conflicts.new() -> Conflicts {
   claim every a: Command {
     every b: Command { result.between(a, b) == (a != b) }
   }
 
-  Conflicts { commuting: Set() }
+  Conflicts { commuting: [] }
 }
 
 pub fn Conflicts.let_commute(edit self, a: Command, b: Command) {
@@ -26,11 +30,14 @@ pub fn Conflicts.let_commute(edit self, a: Command, b: Command) {
     }
   }
 
-  @commuting.add((min(a, b), max(a, b)))
+  (row, column) = (max(a, b), min(a, b))
+  @commuting.grow_to(row + 1, [])
+  @commuting[row].grow_to(column + 1, false)
+  @commuting[row][column] = true
 }
 
 pub fn Conflicts.between(self, a: Command, b: Command) -> Bool {
-  a != b and not @commuting.has((min(a, b), max(a, b)))
+  a != b and not (@commuting.get(max(a, b)) is some(row) and row.get(min(a, b)) == true)
 }
 
 pub type History { pub readonly commands: List<Command> }

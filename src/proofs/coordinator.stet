@@ -170,6 +170,8 @@ proof fn supported_is_kept(
       known => known is some(ballot) and ballot.supports(vote, command, conflicts),
     )
     prove keeps_shared(promises, past.round, at, safe, conflicts)
+    agreement_is_mutual(past.history, vote.history, command, conflicts)
+    agreement_is_shared(vote.history, past.history, safe, command, conflicts)
   }
 }
 

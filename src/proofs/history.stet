@@ -78,7 +78,22 @@ pub proof fn agreement_lasts(
   claim past.agrees_on(long, command, conflicts)
 
   prefix_agrees(short, long, command, conflicts)
+  agreement_is_mutual(past, short, command, conflicts)
   agreement_is_shared(short, past, long, command, conflicts)
+}
+
+pub proof fn agreement_is_mutual(a: History, b: History, command: Command, conflicts: Conflicts) {
+  require a.agrees_on(b, command, conflicts)
+  decreases a.rank(command)
+  claim b.agrees_on(a, command, conflicts)
+
+  prove every earlier: Command {
+    if conflicts.between(earlier, command) and a.precedes(earlier, command) {
+      b.agrees_on(a, earlier, conflicts)
+    }
+  } by {
+    agreement_is_mutual(a, b, earlier, conflicts)
+  }
 }
 
 pub proof fn prefix_agrees(short: History, long: History, command: Command, conflicts: Conflicts) {
