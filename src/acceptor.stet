@@ -82,6 +82,21 @@ pub fn Acceptor.receive(edit self, message: Message) -> Message? {
     result == :vote(@id, @vote) and @vote.round == asked.round
   }
 
+  // A command isn't left out because it arrived during a recovery.
+  claim if message is :accept(asked) and asked.round >= was.promised {
+    if is_fast(asked.round) {
+      asked.round == was.vote.round or every command: Command {
+        if @heard.has(command) { @vote.history.has(command) }
+      }
+    } else {
+      not asked.is_newer_than(@vote)
+    }
+  }
+
+  claim every command: Command {
+    if was.heard.has(command) or message == :propose(command) { @heard.has(command) }
+  }
+
   match message {
     :propose(command) => @on_propose(command)
     :prepare(round) => @on_prepare(round)

@@ -15,10 +15,20 @@ pub type AcceptorCount = Size where it >= 1
 // What every node knows from the start.
 pub data Config { acceptor_count: AcceptorCount, conflicts: Conflicts }
 
-pub fn Config.majority(self) -> Int { @acceptor_count / 2 + 1 }
+pub fn Config.majority(self) -> Int {
+  // It's the smallest size at which any two quorums share an acceptor.
+  claim 2 * (result - 1) <= @acceptor_count < 2 * result
+
+  @acceptor_count / 2 + 1
+}
 
 // A fast quorum has more than half of any majority.
-pub fn Config.fast_quorum(self) -> Int { @acceptor_count - (@majority() - 1) / 2 }
+pub fn Config.fast_quorum(self) -> Int {
+  // It's the smallest size at which any two fast quorums and a majority share an acceptor.
+  claim 2 * (result - 1) + @majority() <= 2 * @acceptor_count < 2 * result + @majority()
+
+  @acceptor_count - (@majority() - 1) / 2
+}
 
 pub fn Config.quorum(self, round: Round) -> Int {
   if is_fast(round) { @fast_quorum() } else { @majority() }
