@@ -113,7 +113,6 @@ proof fn joining_keeps_shared(
       if shared.has(command) { vote.history.agrees_on(joined, command, conflicts) }
     } by {
       prefix_agrees(shared, vote.history, command, conflicts)
-      agreement_is_shared(shared, vote.history, joined, command, conflicts)
     }
   }
 }
@@ -169,9 +168,7 @@ proof fn supported_is_kept(
       promises.ballots,
       known => known is some(ballot) and ballot.supports(vote, command, conflicts),
     )
-    prove keeps_shared(promises, past.round, at, safe, conflicts)
     agreement_is_mutual(past.history, vote.history, command, conflicts)
-    agreement_is_shared(vote.history, past.history, safe, command, conflicts)
   }
 }
 

@@ -93,7 +93,6 @@ proof fn supporters_share_their_meet(
     common_prefixes_agree(short, vote.history, long, conflicts)
   }
 
-  prove prefix.has(command)
   prove every known in votes.ballots {
     extends(known, prefix, vote.round, conflicts)
       == (known is some(ballot) and ballot.supports(vote, command, conflicts))

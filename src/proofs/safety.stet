@@ -252,8 +252,6 @@ proof fn World.choosable_is_covered(
       ballots,
       known => known is some(vote) and vote.supports(later, command, conflicts),
     )
-    prove promises.voters(latest) >= 1
-    prove promises.support(later, command, conflicts) >= promises.voters(latest)
   }
 }
 

@@ -106,9 +106,6 @@ pub proof fn acceptor_step(
 
   facts_last(before, after, reply)
   next_vote_is_sound(before, before.acceptors[id], next, message, reply)
-  prove every vote: Ballot {
-    if before.is_sound(vote) { after.is_sound(vote) }
-  }
 }
 
 // The coordinator only asks for what's safe, and only appends to it.

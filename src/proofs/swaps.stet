@@ -101,18 +101,12 @@ proof fn the_past_can_lead(
 
   if done == history.size() {
     prefixes_are_swaps_and_appends(past, history, conflicts)
-    prove past.has(last) and (first == last or not past.has(first))
   } else {
     next = history.commands[done]
     if next == last or history.fixes(next, last, conflicts) {
       prove not past.has(next)
       longer = History { commands: past.commands + [next] }
       chains_connect(history, last, conflicts)
-      prove every a: Command {
-        if conflicts.between(a, next) and history.precedes(a, next) {
-          history.fixes(a, next, conflicts) and past.has(a)
-        }
-      }
 
       the_past_can_lead(history, longer, done + 1, first, last, conflicts)
     } else {
