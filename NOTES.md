@@ -1,12 +1,18 @@
 # Notes
 
 ## Open questions about the spec
+- Does a collision matter if a quorum agrees anyway? Any two incompatible histories that the
+  coordinator sees in the current fast round start a recovery round. But nothing is sent again once
+  all is learned, so with `--loss`, a run can end with incompatible votes that it never saw, or with
+  a recovery unfinished. `commands: a b` with `--acceptors 4 --learners 1 --loss 30 --gap 7 --seed 137`
+  shows votes for [a b] and [b], and "0 collisions". The alternative is to retry until the acceptors
+  agree too, which would lengthen the story and change nothing that's learned.
 - It doesn't say who runs a recovery round, or which nodes may fail. There is one coordinator,
   which never fails. Messages may be delayed, repeated or lost, and acceptors may be down.
-- It doesn't say whether a collision matters if a quorum agrees anyway. Any two incompatible
-  histories that the coordinator sees in the current fast round start a recovery round.
 - "Each learned history" may mean each learner's last, or every one on the way. The last ones are
   always drawn, and `--steps` draws the others too.
+- It gives no format for the input. Commas don't separate names, so `commands: a, b` lists `a,` and
+  `b`, and an accent that's typed in two ways makes two names. Should either be read more loosely?
 
 ## Rules that must always hold
 1. A learner's history only ever grows: nothing is dropped, reordered or learned twice.
@@ -14,7 +20,7 @@
 3. Conflicting commands are learned in the same order everywhere.
 4. Swapping commuting commands never counts as a collision.
 5. Incompatible histories trigger a recovery round, and every command is learned in the end, if
-   most acceptors are up and messages get through.
+   most acceptors are up and messages get through (see the first question).
 6. A diagram shows exactly the order that a history fixes, so equal histories look the same.
 7. Whatever the story calls a quorum's common prefix is exactly the greatest common prefix of one
    quorum's votes in one round.
@@ -30,6 +36,7 @@
   name that has only such unseen characters is refused.
 - Commands are proposed in the order listed, `--gap` ticks apart. That order doesn't bind the nodes.
 - Commands on an `A1:` line are proposed at tick 0, and reach that acceptor at once and without loss.
+  One that's down ignores them.
 - Even rounds are fast, and odd ones are recovery rounds. A recovery round's quorum is a majority,
   and a fast round's is about three quarters: 3 of 3, 4 of 5 or 6 of 7.
 - While a command is unlearned, it and the coordinator's last request are sent again every

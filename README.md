@@ -27,7 +27,8 @@ A history is drawn as its Hasse diagram. A line runs down to each command that c
     ●─╯  interest  after ann, bob
 
 The same options and `--seed` give the same run. The exit code is 0 if every learner learned every
-command, 1 if the run gave up, 2 for bad input and 3 if the output couldn't be written.
+command, 1 if the run gave up, 2 for bad input and 3 if the output couldn't be written. A closed
+pipe ends it with 141.
 
 ## How it works
 Histories are ordered by "is a prefix of, up to swaps". Any two have a greatest common prefix, their
@@ -76,12 +77,16 @@ or lost. They assume that no node lies or forgets.
   votes that the coordinator holds.
 - An acceptor that's voting in a fast round votes for each command that it receives. It answers each
   request that it hasn't gone past, and the coordinator asks for a history once a majority has promised.
+- An acceptor's first vote in a new fast round has every command that clients have got through to it.
+- Any two majorities share an acceptor, as do a majority and any two fast quorums. No smaller sizes would do.
 
 ## What's only tested
 The proofs begin once the input has been read, and stop before anything is put into the story or drawn.
+They say what a node does with a message, and not that one reaches it. If votes are lost, a run can learn
+every command and end without noticing a collision.
 
 - That a run ends, and that every command is learned, if most acceptors are up and retries get through.
-- That quorums are no larger than they need to be, and just when timeouts and recoveries happen.
+- Just when timeouts happen and recoveries end, and that a recovery orders every waiting command.
 - The story. On runs of four commands, each line is compared with what a model works out from the
   messages alone, by trying every quorum and every swap.
 - A diagram's strokes, its labels and the order of its rows, and that equal histories look the same. A
@@ -94,4 +99,5 @@ Indexes and arithmetic are checked at run time where the compiler can't prove th
 proved that the program never panics.
 
 Time grows with about the cube of the number of commands: 1,000 take a few seconds with `--quiet`,
-and 2,500 about 40.
+and 2,500 up to a minute. It grows with the square of the number of acceptors: with four commands, 3,000
+take a few seconds, and 10,000 about 40. After `stet build`, slow/speed.sh times 1,000 commands.

@@ -244,6 +244,24 @@ test "a majority is enough to learn, and without one the run gives up with 1" wi
   })
 }
 
+// This is the first open question in NOTES.md.
+test "once all is learned, a lost vote or request isn't sent again" with scenarios {
+  with_tool(() => {
+    unseen =
+      run_command("--acceptors 4 --learners 1 --loss 30 --gap 7 --seed 137", input: "commands: a b")
+    expect unseen.stdout.contains("A1 accepts [a b] in round 0")
+    expect unseen.stdout.contains("A3 accepts [b] in round 0")
+    expect unseen.exit_code == 0 and unseen.stdout.ends_with("\n0 collisions, 0 timeouts.\n")
+
+    unfinished = run_command(
+      "--acceptors 1 --learners 1 --loss 80 --delay 2 --seed 7851",
+      input: "commands: a",
+    )
+    expect unfinished.stdout.contains("prepares recovery round 1")
+    expect unfinished.exit_code == 0 and not unfinished.stdout.contains("C asks")
+  })
+}
+
 test "the story gives both quorums, and it's the last acceptors that are down" with scenarios {
   with_tool(() => {
     story = run_command("bank --acceptors 7 --down 2").stdout
