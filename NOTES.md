@@ -1,34 +1,36 @@
 # Notes
 
 ## Open questions about the spec
-- Does a collision matter if a quorum agrees anyway? Any two incompatible histories that the
-  coordinator sees in the current fast round start a recovery round. But nothing is sent again once
-  all is learned, so with `--loss`, a run can end with incompatible votes that it never saw, or with
-  a recovery unfinished. `commands: a b` with `--acceptors 4 --learners 1 --loss 30 --gap 7 --seed 137`
-  shows votes for [a b] and [b], and "0 collisions". The alternative is to retry until the acceptors
-  agree too, which would lengthen the story and change nothing that's learned.
-- It doesn't say who runs a recovery round, or which nodes may fail. There is one coordinator,
-  which never fails. Messages may be delayed, repeated or lost, and acceptors may be down.
-- "Each learned history" may mean each learner's last, or every one on the way. The last ones are
-  always drawn, and `--steps` draws the others too.
-- It gives no format for the input. Commas don't separate names, so `commands: a, b` lists `a,` and
-  `b`, and an accent that's typed in two ways makes two names. Should either be read more loosely?
+None.
 
 ## Rules that must always hold
 1. A learner's history only ever grows: nothing is dropped, reordered or learned twice.
 2. Any two learned histories have a common extension.
 3. Conflicting commands are learned in the same order everywhere.
 4. Swapping commuting commands never counts as a collision.
-5. Incompatible histories trigger a recovery round, and every command is learned in the end, if
-   most acceptors are up and messages get through (see the first question).
+5. Incompatible histories that the coordinator sees in its current fast round trigger a recovery
+   round. Every command is learned in the end, if most acceptors are up and messages get through.
 6. A diagram shows exactly the order that a history fixes, so equal histories look the same.
 7. Whatever the story calls a quorum's common prefix is exactly the greatest common prefix of one
    quorum's votes in one round.
 8. Every ⊔ equation in the story is true, and its left side is what the learner then knows.
 9. Only proposed commands are learned, and a learner never ignores a newer vote that reaches it.
 10. A collision names two conflicting commands, and two acceptors that put them in opposite orders.
+11. Every line of working is true of the votes or promises that the node really held at that moment,
+    and every ⊓ and ⊔ equation is exact.
+12. What C keeps for a round extends every common prefix that any learner learns from an earlier
+    round, even afterwards.
+13. Deleting the working lines gives exactly the run without `--explain`.
 
 ## Other rules
+- There is one coordinator, which never fails. Messages may be delayed, repeated or lost, and
+  acceptors may be down.
+- A collision that the coordinator sees starts a recovery round, even if a quorum agrees anyway.
+- Nothing is sent again once all is learned. So with `--loss`, a run can end with incompatible votes
+  that the coordinator never saw, or with a recovery unfinished.
+- Each learner's last history is always drawn, and `--steps` draws those on the way too.
+- Commas stay in names, since `(1,2)` is a fair name, so `commands: a, b` lists `a,` and `b`. An
+  accent that's typed in two ways makes two names.
 - A name is any printable word without `#`, and case matters. Each command is listed once, above the
   lines that use it, and there may be several `commands:` lines. Commuting isn't transitive.
 - A line, and any comment on it, ends at LF, CR, CR LF or any other of Unicode's line endings.
@@ -53,3 +55,27 @@
   empty, and then `joining a quorum's common prefix` or `joining 2 quorums' common prefixes`.
 - The counts of nodes, ticks and retries in options go up to 65,535.
 - A diagram's rows are ordered by depth, and then as the commands were listed.
+
+### The working that `--explain` adds
+- Its lines are indented by 12 spaces, directly under their story line and ahead of any `--steps`
+  diagram. With `--quiet` there are none. Six commands on 1,000 acceptors take seconds.
+- A meet line is `[b] = A2 [b x a] ⊓ A4 [a b] in round 0`. It lists acceptors by increasing number,
+  each with the vote that the node then held, spelled as accepted. One vote needs no ⊓.
+- `learns` gets a meet line for each quorum's common prefix on it, ordered and spelled as there, which
+  names exactly that quorum.
+- A collision gets the meet line of the two named acceptors' votes, with its left side in the
+  first-named one's order. Then comes `no join: A2 has b without x, and A1 has x before b`, in the
+  collision's order, with `without` where a vote lacks the second command.
+- A timeout gets `votes for a: A1 A2 A3, and it needs 4`, which is the fast quorum. It lists the
+  acceptors whose votes in that round, as C holds them, have the command anywhere, or else `none`.
+- A round's first `C asks for`, whether recovery or fast, gets these lines. Later ones get nothing.
+  - `A1 promised, with [a x b] from round 0`, for each promise that C acted on, by increasing number.
+    An acceptor that never accepted anything has `[]` from round 0.
+  - `C keeps [a b] = [a] ⊔ [b], all that's common to at least 2 of the 3 from round 0`. Only the
+    promised votes from the latest round among them count. C keeps the join of the meets of every
+    group of K of those, where K is more than half of them if that round was fast, and otherwise 1.
+    The ⊔ equation follows the meet lines' order, and is left out unless there are two or more.
+  - For each kept command, the meet of all the counted votes that have it with the same past as it's
+    kept with. Each distinct meet gets one line, unless it's a prefix of another of them. They're
+    sorted by their lists of acceptor numbers. They and what's kept are spelled in the request's order.
+  - `C appends x`, with the rest of the request, unless there's none.

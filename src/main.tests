@@ -244,7 +244,6 @@ test "a majority is enough to learn, and without one the run gives up with 1" wi
   })
 }
 
-// This is the first open question in NOTES.md.
 test "once all is learned, a lost vote or request isn't sent again" with scenarios {
   with_tool(() => {
     unseen =
