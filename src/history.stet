@@ -228,6 +228,11 @@ pub fn History.meet(self, other: History, conflicts: Conflicts) -> History {
   common
 }
 
+pub fn History.is_extended_by(self, longer: History, conflicts: Conflicts) -> Bool {
+  common = @meet(longer, conflicts)
+  @commands.all(command => common.has(command))
+}
+
 // This history, followed by the commands that only the other has. If the two are compatible, that
 // is their smallest common extension, or join.
 pub fn History.join(self, other: History) -> History {

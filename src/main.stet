@@ -21,6 +21,7 @@ data Options {
   down: u16 = 0,              // this many of the last acceptors never answer
   retries: u16 = 1000,        // give up after this many retries in a row that teach nothing
   steps: Bool,                // also draw a learner's history each time that it grows
+  explain: Bool,              // also show the working behind each step of the story
   quiet: Bool,                // print only the outcome
 } where down <= acceptors, "--down is above --acceptors"
 
@@ -36,6 +37,7 @@ fn Options.settings(self) -> Settings {
     loss: @loss,
     down: @down,
     retries: @retries,
+    explains: @explain and not @quiet,
   }
 }
 

@@ -209,6 +209,22 @@ test "--steps draws once for a vote that completes several quorums" with scenari
   })
 }
 
+test "--explain names each quorum, ahead of the diagram" with scenarios {
+  with_tool(() => {
+    command = "--explain --acceptors 4 --learners 1 --loss 20 --seed 536 --steps"
+    lines = """
+        11      L1 learns [a b c] = [a b] ⊔ [c], joining 2 quorums' common prefixes
+                  [a b] = A1 [a c b] ⊓ A2 [a b] ⊓ A4 [a b c] in round 0
+                  [c] = A1 [a c b] ⊓ A3 [c] ⊓ A4 [a b c] in round 0
+
+                  ●  a
+
+      """
+    expect run_command(command, input: "commands: a b c\ncommute: a b c\n").stdout.contains(lines)
+    expect run_command("--help").stdout.contains("--explain")
+  })
+}
+
 test "with no commands, nothing is learned" with scenarios {
   with_tool(() => {
     expect run_command("-q", input: "\u{feff}# Nothing yet\n")
@@ -393,6 +409,39 @@ test "in such runs, each learner is sometimes the only one left behind" with sce
     for behind in 0..3 {
       expect runs.any(sizes => sizes[behind] == 3 and sizes.sum() == 11)
     }
+  })
+}
+
+// A diagram is indented as the working is, but a blank line comes between them.
+fn without_working(output: Str) -> Text {
+  var rest = "", is_under_story = false
+  for line in output.lines() {
+    if line.starts_with(" ".repeat(12)) {
+      if is_under_story { continue }
+    } else {
+      is_under_story = not line.is_empty()
+    }
+
+    rest.add("{line}\n")
+  }
+
+  rest
+}
+
+test "--explain adds only the working, and nothing with --quiet" (
+  acceptors: Handful,
+  retries: Handful,
+  loss: Percent,
+  seed: u32,
+  draws_steps: Bool,
+) with scenarios {
+  with_tool(() => {
+    options = "--acceptors {acceptors} --retries {retries} --loss {loss} --seed {seed}"
+    command = "bank {options}{if draws_steps { " --steps" } else { "" }}"
+    explained = run_command("{command} --explain")
+    expect run_command(command)
+      == CommandResult { ..explained, stdout: without_working(explained.stdout) }
+    expect run_command("{command} --quiet --explain") == run_command("{command} --quiet")
   })
 }
 

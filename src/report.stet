@@ -1,19 +1,25 @@
 // Puts a run into words. Acceptors are A1, A2 and so on, learners are L1, L2 and so on, and the
 // coordinator is C.
-import ./ballots { Round, is_fast }
+import ./ballots { Config, Round, Tally, is_fast }
 import ./coordinator { Cause }
 import ./diagram
 import ./history { History }
 import ./simulation { Event, Run }
+import ./working { Meet }
 
-// What each node did, a line at a time, with a diagram at each step of learning if `draws_steps`.
+// What each node did, a line at a time, with any working that the run kept the ballots for, and a
+// diagram at each step of learning if `draws_steps`.
 pub fn tell_story<E>(run: Run, names: [Text], draws_steps: Bool, print: fn(Str) fails E) {
   config = run.cluster.config
   print("Of {config.acceptor_count.with_noun("acceptor", "acceptors")}, a fast round needs ")
   print("{config.fast_quorum()} and a recovery round needs {config.majority()}.\n\ntick\n")
   for entry in run.story {
     print("{"{entry.tick}".pad_start(4)}  {describe(entry.event, names)}\n")
-    if draws_steps and entry.event is :learned(_, _, _, history) {
+    if entry.held is some(held) {
+      print(indented(show_working(entry.event, held, config, names).join("\n"), 12))
+    }
+
+    if draws_steps and entry.event is :learned(_, _, _, _, history) {
       print("\n{indented(diagram.draw(history, config.conflicts, names), 12)}\n")
     }
   }
@@ -33,11 +39,9 @@ pub fn show_outcome<E>(run: Run, names: [Text], print: fn(Str) fails E) {
   print("{collisions}, {run.timeouts().with_noun("timeout", "timeouts")}.\n")
 }
 
-fn indented(picture: Str, width: Size) -> Text {
+fn indented(text: Str, width: Size) -> Text {
   margin = " ".repeat(width)
-  picture.lines()
-    .map(line => if line.is_empty() { Text("\n") } else { "{margin}{line}\n" })
-    .join("")
+  text.lines().map(line => if line.is_empty() { Text("\n") } else { "{margin}{line}\n" }).join("")
 }
 
 fn describe(event: Event, names: [Text]) -> Text {
@@ -47,7 +51,7 @@ fn describe(event: Event, names: [Text]) -> Text {
       "  A{acceptor + 1} accepts {spell(vote.history, names)} in round {vote.round}"
     :began(round, cause) => "C {explain(cause, names)}, and prepares {name_round(round)}"
     :ordered(ballot) => "C asks for {spell(ballot.history, names)} in {name_round(ballot.round)}"
-    :learned(learner, before, prefixes, after) =>
+    :learned(learner, _, before, prefixes, after) =>
       "    L{learner + 1} learns {derive(before, prefixes, after, names)}"
   }
 }
@@ -55,15 +59,18 @@ fn describe(event: Event, names: [Text]) -> Text {
 // Says how a learner's history came from what it knew, and from quorums' common prefixes.
 fn derive(before: History, prefixes: [History], after: History, names: [Text]) -> Text {
   learned = spell(after, names)
-  if prefixes is [only] and only.size() == after.size() {
-    return "{learned}, a quorum's common prefix"
-  }
+  if is_one_prefix(prefixes, after) { return "{learned}, a quorum's common prefix" }
 
   var terms = prefixes.map(prefix => spell(prefix, names))
   if before.size() > 0 { terms.insert(0, spell(before, names)) }
   equation = "{learned} = {terms.join(" ⊔ ")}"
   if prefixes.size == 1 { return "{equation}, joining a quorum's common prefix" }
   "{equation}, joining {prefixes.size} quorums' common prefixes"
+}
+
+// Whether one quorum's prefix is all that the learner knows. It's then told in the learner's order.
+fn is_one_prefix(prefixes: [History], learned: History) -> Bool {
+  prefixes is [only] and only.size() == learned.size()
 }
 
 fn explain(cause: Cause, names: [Text]) -> Text {
@@ -76,6 +83,25 @@ fn explain(cause: Cause, names: [Text]) -> Text {
     :timeout(command) => "has waited too long for {names[command]}"
     :recovered => "has recovered"
   }
+}
+
+// The lines that go under an event, given the votes or promises that its node acted on.
+fn show_working(event: Event, held: Tally, config: Config, names: [Text]) -> List<Text> {
+  match event {
+    :learned(_, round, _, prefixes, after) => {
+      told: List<History> = if is_one_prefix(prefixes, after) { [after] } else { prefixes }
+      told.map(prefix => {
+        meet_line(working.quorums_meet(held, prefix, round, config.conflicts), held, names)
+      })
+    }
+    :proposed(_) | :accepted(_, _) | :began(_, _) | :ordered(_) => []
+  }
+}
+
+fn meet_line(meet: Meet, held: Tally, names: [Text]) -> Text {
+  votes = held.histories(meet.round)
+  terms = meet.acceptors.map(acceptor => "A{acceptor + 1} {spell(votes[acceptor], names)}")
+  "{spell(meet.prefix, names)} = {terms.join(" ⊓ ")} in round {meet.round}"
 }
 
 fn name_round(round: Round) -> Text {

@@ -1,7 +1,7 @@
 // Runs a cluster on a simulated network, and records what happens. The seed decides every delay and
 // loss, so a run can be repeated.
 import random
-import ./ballots { Ballot, Config, Round }
+import ./ballots { Ballot, Config, Round, Tally }
 import ./cluster { Cluster, MessageId, only_grow }
 import ./coordinator { Cause }
 import ./history { Command, History }
@@ -20,6 +20,7 @@ pub data Settings {
   loss: Percent,  // The chance that a message is lost.
   down: u16,  // This many of the last acceptors never answer.
   retries: u16,  // It gives up after this many retries in a row that teach no learner anything.
+  explains: Bool = false,  // Whether the story keeps what each node acted on.
 }
 
 pub type Event =
@@ -27,9 +28,13 @@ pub type Event =
   | accepted(acceptor: Size, vote: Ballot)
   | began(round: Round, cause: Cause)
   | ordered(Ballot)
-  | learned(learner: Size, before: History, prefixes: List<History>, after: History)
+  | learned(learner: Size, round: Round, before: History, prefixes: List<History>, after: History)
 
-pub data Entry { tick: Int, event: Event }
+pub data Entry {
+  tick: Int,
+  event: Event,
+  held: Tally?,  // The votes or promises that the node acted on, if the event is to be explained.
+}
 
 pub data Run { cluster: Cluster, story: List<Entry> }
 
@@ -133,7 +138,14 @@ fn Simulation.schedule(edit self, ticks_from_now: Int, action: Action) {
   @scheduled += 1
 }
 
-fn Simulation.note(edit self, take event: Event) { @story.push(Entry { tick: @now, event }) }
+fn Simulation.note(edit self, take event: Event, take held: Tally? = none) {
+  @story.push(Entry { tick: @now, event, held })
+}
+
+// A node's ballots are only copied if the story will show them.
+fn Simulation.snapshot(self, ballots: Tally) -> Tally? {
+  if @settings.explains { ballots } else { none }
+}
 
 fn Simulation.perform(edit self, action: Action) {
   claim every command: Command {
@@ -226,7 +238,10 @@ fn Simulation.deliver_to_learner(edit self, id: MessageId, learner: Size) {
   if prefixes.is_empty() { return }
   @futile_retries = 0
   @schedule_retry()  // The retries may have stopped while this vote was on its way.
-  @note(:learned(learner, before, prefixes, @cluster.learners[learner].learned))
+  :vote(_, vote) = @cluster.sent[id] else panic("only a vote teaches anything")
+  after = @cluster.learners[learner].learned
+  held = @snapshot(@cluster.learners[learner].votes)
+  @note(:learned(learner, vote.round, before, prefixes, after), held)
 }
 
 pub fn Run.collisions(self) -> Int {

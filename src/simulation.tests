@@ -91,37 +91,60 @@ test "the same seed tells the same story" (model: Model, small: Small) {
   expect run(given, small.settings()).story == run(given, small.settings()).story
 }
 
+// An acceptor's number, which counts from 1, and its vote.
+data Voter { number: Int, vote: List<Command> }
+
+fn voters_in(held: [Ballot?], round: Round) -> List<Voter> {
+  var voters = List<Voter>()
+  for at, known in held {
+    if known is some(ballot) and ballot.round == round {
+      voters.push(Voter { number: at + 1, vote: ballot.history.commands })
+    }
+  }
+
+  voters
+}
+
+// Some voters, and their greatest common prefix.
+data Group { voters: List<Voter>, prefix: List<Command> }
+
+// The prefix is spelled in the given order.
+fn Group.new(model: Model, voters: [Voter], order: [Command]) -> Group {
+  prefix = model.greatest_common_prefix(voters.map(voter => copy voter.vote))
+  Group {
+    voters,
+    prefix: prefix.sorted_by(command => order.find(command) else panic("not in the order")),
+  }
+}
+
+fn Group.meet_line(self, round: Round) -> Text {
+  votes =
+    @voters.sorted_by(voter => voter.number).map(voter => "A{voter.number} {spelled(voter.vote)}")
+  "{spelled(@prefix)} = {votes.join(" ⊓ ")} in round {round}"
+}
+
 // Every way to choose `size` of the items.
-fn groups_of(items: [List<Command>], size: Int) -> List<List<List<Command>>> {
+fn groups_of(items: [Voter], size: Int) -> List<List<Voter>> {
   if size == 0 { return [[]] }
   if items.size < size { return [] }
   groups_of(items[1..], size - 1).map(rest => [copy items[0]] + rest) + groups_of(items[1..], size)
 }
 
-// Tries each quorum of the votes that a learner holds from the vote's round. Returns the common
-// prefixes that have a command which isn't in `before`, as the story should spell and list them.
-fn new_prefixes(
+// Tries each quorum of the votes that a learner holds from the vote's round. Returns those whose
+// common prefix has a command which isn't in `before`, as the story should spell and list them.
+fn teaching_quorums(
   model: Model,
   held: [Ballot?],
   vote: Ballot,
   quorum: Int,
   before: [Command],
-) -> List<List<Command>> {
-  in_round = held.filter_map(known => {
-    if known is some(ballot) and ballot.round == vote.round {
-      copy ballot.history.commands
-    } else {
-      none
-    }
-  })
-
+) -> List<Group> {
   order = vote.history.commands
-  groups_of(in_round, quorum)
-    .map(group => model.greatest_common_prefix(group))
-    .filter(prefix => prefix.any(command => not before.has(command)))
-    .map(prefix => prefix.sorted_by(command => order.find(command) else panic("not in the vote")))
-    .sorted_by(prefix => {
-      order.find_where(command => prefix.has(command) and not before.has(command))
+  groups_of(voters_in(held, vote.round), quorum)
+    .map(voters => Group.new(model, voters, order + before))
+    .filter(group => group.prefix.any(command => not before.has(command)))
+    .sorted_by(group => {
+      order.find_where(command => group.prefix.has(command) and not before.has(command))
         else panic("nothing new")
     })
 }
@@ -178,7 +201,8 @@ fn moves_of(given: Problem, settings: Settings) -> List<Move> {
   moves
 }
 
-// The wordings that would make a line of the story true. Only a collision may have several.
+// The wordings that would make a line of the story true, each with any working that goes under it.
+// Only a collision may have several.
 type Wordings = List<Text>
 
 // Works out the story as a seminar would by hand, from the messages alone. It never looks inside a
@@ -186,6 +210,7 @@ type Wordings = List<Text>
 type Narrator {
   model: Model,
   config: Config,
+  explains: Bool,
   learners: List<Pupil>,
   sent: List<Message> = [],
   // The rest is what has reached the coordinator.
@@ -203,6 +228,7 @@ fn Narrator.new(model: Model, settings: Settings) -> Narrator {
   Narrator {
     model,
     config: Config { acceptor_count: settings.acceptors, conflicts: model.conflicts() },
+    explains: settings.explains,
     learners: List.filled(settings.learners, Pupil { votes }),
     votes,
   }
@@ -224,17 +250,26 @@ fn keep_latest(edit held: Ballot?, vote: Ballot) {
 
 fn round_name(round: Round) -> Text { "{["fast", "recovery"][round % 2]} round {round}" }
 
+const margin = "            "
+
+fn Narrator.with_working(self, line: Str, working: [Text]) -> Text {
+  if @explains { line + working.map(each => "\n{margin}{each}").join("") } else { line }
+}
+
 fn Narrator.learns(edit self, at: Size, acceptor: Size, vote: Ballot) -> Wordings {
   edit pupil = @learners[at]
   keep_latest(edit pupil.votes[acceptor], vote)
   before = copy pupil.learned
-  prefixes = new_prefixes(@model, pupil.votes, vote, @config.quorum(vote.round), before)
+  var quorums = teaching_quorums(@model, pupil.votes, vote, @config.quorum(vote.round), before)
+  prefixes = quorums.map(quorum => copy quorum.prefix)
   if prefixes.is_empty() { return [] }
   for command in vote.history.commands {
     if prefixes.any(prefix => prefix.has(command)) { pupil.learned.push_unique(command) }
   }
 
-  ["    L{at + 1} learns {expected_line(@model, before, prefixes, pupil.learned)}"]
+  line = "    L{at + 1} learns {expected_line(@model, before, prefixes, pupil.learned)}"
+  if not line.contains("=") { quorums[0].prefix = pupil.learned }
+  [@with_working(line, quorums.map(quorum => quorum.meet_line(vote.round)))]
 }
 
 // Whether `first` has to come before `second` in every history that extends the vote.
@@ -353,7 +388,7 @@ fn Narrator.watch(edit self, move: Move) -> List<Wordings> {
   lines.filter(line => not line.is_empty()).map(line => line.map(wording => "{tick}  {wording}"))
 }
 
-// Expects the story to have just the narrator's lines, and returns them.
+// Expects the story to have just the narrator's lines, and returns them, each with its working.
 fn check_story(model: Model, settings: Settings) -> List<Text> {
   given = problem_of(model)
   var narrator = Narrator.new(model, settings)
@@ -361,7 +396,11 @@ fn check_story(model: Model, settings: Settings) -> List<Text> {
   for move in moves_of(given, settings) { expected.append(narrator.watch(move)) }
   report.tell_story(run(given, settings), given.names, false, text => story.add(text))
   (_, some(told)) = story.cut_text("\ntick\n") else panic("the story has no heading")
-  lines = told.trim_end().lines().map(line => Text(line))
+  var lines = List<Text>()
+  for line in told.trim_end().lines() {
+    if line.starts_with(margin) { lines[lines.size - 1].add("\n{line}") } else { lines.push(line) }
+  }
+
   for at, line in lines {
     expect expected.get(at) is some(wordings) and wordings.has(line)
   }
@@ -427,6 +466,41 @@ test "such runs reach each of the coordinator's lines, in later rounds too" {
     "round 3",
   ] {
     expect lines.count(line => line.contains(words)) >= 5
+  }
+}
+
+test "the working is what a seminar would find from the ballots that reached each node" (
+  model: Model,
+  small: Small,
+  loss: Loss,
+  down: u16,
+  retries: Ticks,
+) {
+  _ = check_story(model, Settings { ..small.settings(), loss, explains: true })
+  _ = check_story(model, Settings {
+    ..small.settings(),
+    loss,
+    down: down % small.acceptors,
+    retries,
+    explains: true,
+  })
+}
+
+test "such runs reach every form of the working" {
+  model = Model { commuting: [(0, 1), (0, 2), (1, 2), (2, 3)] }
+  lines = List
+    .filled_by(120, seed => {
+      small = Small { acceptors: Nodes(3 + seed % 5), learners: 2, seed, delay: 5, gap: 1 }
+      check_story(model, Settings {
+        ..small.settings(),
+        loss: 20 + 20 * (seed % 3),
+        explains: true,
+      })
+    })
+    .flat_map(each => each)
+
+  for words in ["joining 2 quorums'", "joining a quorum's", "], a quorum's"] {
+    expect lines.any(line => line.contains(words) and line.contains("\n{margin}"))
   }
 }
 

@@ -1,0 +1,23 @@
+// The working behind a step of the story, as it follows from the ballots that the node held.
+import ./ballots { Round, Tally }
+import ./history { Conflicts, History }
+
+// Says that the prefix is the greatest that these acceptors' votes in a round have in common.
+pub data Meet { prefix: History, round: Round, acceptors: List<Size> }
+
+// The positions of the items that pass the test, in increasing order.
+fn positions_where(histories: [History], passes: fn(History) -> Bool) -> List<Size> {
+  var positions = List<Size>()
+  for at, history in histories {
+    if passes(history) { positions.push(at) }
+  }
+
+  positions
+}
+
+// Finds the quorum behind a prefix that a learner has just learned. It's all the votes that extend
+// the prefix, since that was one vote short until now.
+pub fn quorums_meet(held: Tally, prefix: History, round: Round, conflicts: Conflicts) -> Meet {
+  acceptors = positions_where(held.histories(round), vote => prefix.is_extended_by(vote, conflicts))
+  Meet { prefix, round, acceptors }
+}
