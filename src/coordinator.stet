@@ -27,9 +27,10 @@ pub type Coordinator {
   pub readonly cause: Cause,
   // What it has asked the acceptors to accept in this round, or none while it waits for promises.
   pub readonly proposal: History?,
-  pub readonly promises: Tally,  // For this round.
-  pub readonly votes: Tally,     // In this round.
-  heard: History,                // Every command that it knows of.
+  pub readonly promises: Tally,     // For this round.
+  pub readonly votes: Tally,        // In this round.
+  pub readonly ended_votes: Tally,  // Those that it held when it ended the round before.
+  heard: History,                   // Every command that it knows of.
   wait: Wait? = none,
 }
 
@@ -43,6 +44,7 @@ pub fn Coordinator.new(config: Config) -> Coordinator {
     proposal: History.empty(),
     promises: Tally.new(config),
     votes: Tally.new(config),
+    ended_votes: Tally.new(config),
     heard: History.empty(),
   }
 }
@@ -263,7 +265,7 @@ fn Coordinator.begin_round(edit self, cause: Cause, config: Config) -> Message {
   @cause = cause
   @proposal = none
   @promises = Tally.new(config)
-  @votes = Tally.new(config)
+  @ended_votes = replace(edit @votes, Tally.new(config))
   @wait = none
   :prepare(@round)
 }

@@ -225,6 +225,25 @@ test "--explain names each quorum, ahead of the diagram" with scenarios {
   })
 }
 
+test "--explain shows why votes have no join, and whose votes a command lacks" with scenarios {
+  with_tool(() => {
+    command = "--explain --acceptors 3 --learners 1 --loss 50 --delay 2 --seed 800"
+    story = run_command(command, input: "commands: a b").stdout
+    collision = """
+        13  C sees a COLLISION (A2 puts b before a, A1 the reverse), and prepares recovery round 1
+                  [] = A1 [a] ⊓ A2 [b] in round 0
+                  no join: A2 has b without a, and A1 has a without b
+
+      """
+    timeout = """
+        90  C has waited too long for a, and prepares recovery round 3
+                  votes for a: A2, and it needs 3
+
+      """
+    expect story.contains(collision) and story.contains(timeout)
+  })
+}
+
 test "with no commands, nothing is learned" with scenarios {
   with_tool(() => {
     expect run_command("-q", input: "\u{feff}# Nothing yet\n")

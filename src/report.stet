@@ -3,7 +3,7 @@
 import ./ballots { Config, Round, Tally, is_fast }
 import ./coordinator { Cause }
 import ./diagram
-import ./history { History }
+import ./history { Command, History }
 import ./simulation { Event, Run }
 import ./working { Meet }
 
@@ -94,8 +94,31 @@ fn show_working(event: Event, held: Tally, config: Config, names: [Text]) -> Lis
         meet_line(working.quorums_meet(held, prefix, round, config.conflicts), held, names)
       })
     }
-    :proposed(_) | :accepted(_, _) | :began(_, _) | :ordered(_) => []
+    :began(round, :collision(one, other, clash)) => {
+      meet = working.pairs_meet(held, one, other, round - 1, config.conflicts)
+      votes = held.histories(round - 1)
+      ones = show_order(one, votes[one], clash.first, clash.second, names)
+      others = show_order(other, votes[other], clash.second, clash.first, names)
+      [meet_line(meet, held, names), "no join: {ones}, and {others}"]
+    }
+    :began(round, :timeout(command)) => {
+      voters = working.voters_for(held, command, round - 1).map(acceptor => "A{acceptor + 1}")
+      listed = if voters.is_empty() { Text("none") } else { voters.join(" ") }
+      ["votes for {names[command]}: {listed}, and it needs {config.fast_quorum()}"]
+    }
+    :proposed(_) | :accepted(_, _) | :began(_, :start | :recovered) | :ordered(_) => []
   }
+}
+
+fn show_order(
+  acceptor: Size,
+  vote: History,
+  first: Command,
+  second: Command,
+  names: [Text],
+) -> Text {
+  relation = if vote.has(second) { "before" } else { "without" }
+  "A{acceptor + 1} has {names[first]} {relation} {names[second]}"
 }
 
 fn meet_line(meet: Meet, held: Tally, names: [Text]) -> Text {

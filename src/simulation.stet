@@ -211,7 +211,8 @@ fn Simulation.retry(edit self) {
 }
 
 fn Simulation.note_new_round(edit self) {
-  @note(:began(@cluster.coordinator.round, @cluster.coordinator.cause))
+  held = @snapshot(@cluster.coordinator.ended_votes)
+  @note(:began(@cluster.coordinator.round, @cluster.coordinator.cause), held)
 }
 
 fn Simulation.deliver_to_acceptor(edit self, id: MessageId, acceptor: Size) {

@@ -205,6 +205,9 @@ fn moves_of(given: Problem, settings: Settings) -> List<Move> {
 // Only a collision may have several.
 type Wordings = List<Text>
 
+// Why the coordinator ends a round.
+data Reason { words: Text, working: List<Text> = [] }
+
 // Works out the story as a seminar would by hand, from the messages alone. It never looks inside a
 // node.
 type Narrator {
@@ -279,15 +282,29 @@ fn forces(model: Model, vote: Ballot?, first: Command, second: Command) -> Bool 
   not model.commutes(first, second) and not commands[..at + 1].has(second)
 }
 
-fn Narrator.collisions(self, one: Size) -> Wordings {
-  var found: Wordings = []
+fn Narrator.voter(self, at: Size) -> Voter {
+  vote = @votes[at] else panic("it hasn't voted")
+  Voter { number: at + 1, vote: vote.history.commands }
+}
+
+fn Voter.order_of(self, a: Command, b: Command) -> Text {
+  "A{@number} has {names[a]} {if @vote.has(b) { "before" } else { "without" }} {names[b]}"
+}
+
+fn Narrator.collisions(self, one: Size) -> List<Reason> {
+  var found = List<Reason>()
   for other, theirs in @votes {
     for a, first in names {
       for b, second in names {
         if forces(@model, @votes[one], a, b) and forces(@model, theirs, b, a) {
-          found.push(
-            "sees a COLLISION (A{one + 1} puts {first} before {second}, A{other + 1} the reverse)"
-          )
+          (left, right) = (@voter(one), @voter(other))
+          found.push(Reason {
+            words: "sees a COLLISION (A{one + 1} puts {first} before {second}, A{other + 1} the reverse)",
+            working: [
+              Group.new(@model, [left, right], left.vote).meet_line(@round),
+              "no join: {left.order_of(a, b)}, and {right.order_of(b, a)}",
+            ],
+          })
         }
       }
     }
@@ -305,7 +322,7 @@ fn Narrator.hear(edit self, commands: [Command]) {
 }
 
 // The reasons that a message gives the coordinator to end its round.
-fn Narrator.reasons(edit self, message: Message) -> Wordings {
+fn Narrator.reasons(edit self, message: Message) -> List<Reason> {
   match message {
     :propose(command) => @hear([command])
     :promise(_, round, vote) if round == @round and @is_preparing() => @hear(vote.history.commands)
@@ -314,7 +331,7 @@ fn Narrator.reasons(edit self, message: Message) -> Wordings {
       keep_latest(edit @votes[acceptor], vote)
       if @round % 2 == 0 { return @collisions(acceptor) }
       if @votes.count(held => held is not none) == @config.fast_quorum() {
-        return ["has recovered"]
+        return [Reason { words: "has recovered" }]
       }
     }
     else => {}
@@ -323,26 +340,33 @@ fn Narrator.reasons(edit self, message: Message) -> Wordings {
   []
 }
 
-fn Narrator.timeouts(edit self) -> Wordings {
+fn Narrator.timeouts(edit self) -> List<Reason> {
   if @round % 2 == 1 or @is_preparing() { return [] }
   oldest = @heard.first_where(command => {
     @votes.count(held => held is some(vote) and vote.history.has(command)) < @config.fast_quorum()
   }) else return []
 
   @waits.push(oldest)
-  if @waits.last_items(3) == [oldest, oldest, oldest] {
-    ["has waited too long for {names[oldest]}"]
+  if @waits.last_items(3) != [oldest, oldest, oldest] { return [] }
+  voters = voters_in(@votes, @round).filter(voter => voter.vote.has(oldest))
+  listed = if voters.is_empty() {
+    Text(" none")
   } else {
-    []
+    voters.map(voter => " A{voter.number}").join("")
   }
+
+  working = "votes for {names[oldest]}:{listed}, and it needs {@config.fast_quorum()}"
+  [Reason { words: "has waited too long for {names[oldest]}", working: [working] }]
 }
 
-fn Narrator.ends_round(edit self, reasons: Wordings) -> Wordings {
+fn Narrator.ends_round(edit self, reasons: [Reason]) -> Wordings {
   if reasons.is_empty() { return [] }
   @round += 1
   @votes = List.filled_by(@votes.size, _ => none)
   @waits.clear()
-  reasons.map(reason => "C {reason}, and prepares {round_name(@round)}")
+  reasons.map(reason => {
+    @with_working("C {reason.words}, and prepares {round_name(@round)}", reason.working)
+  })
 }
 
 // A message isn't told if it's a repeat, or if it has the empty history that every node starts
@@ -489,8 +513,8 @@ test "the working is what a seminar would find from the ballots that reached eac
 test "such runs reach every form of the working" {
   model = Model { commuting: [(0, 1), (0, 2), (1, 2), (2, 3)] }
   lines = List
-    .filled_by(120, seed => {
-      small = Small { acceptors: Nodes(3 + seed % 5), learners: 2, seed, delay: 5, gap: 1 }
+    .filled_by(210, seed => {
+      small = Small { acceptors: Nodes(1 + seed % 7), learners: 2, seed, delay: 5, gap: 1 }
       check_story(model, Settings {
         ..small.settings(),
         loss: 20 + 20 * (seed % 3),
@@ -499,7 +523,15 @@ test "such runs reach every form of the working" {
     })
     .flat_map(each => each)
 
-  for words in ["joining 2 quorums'", "joining a quorum's", "], a quorum's"] {
+  for words in [
+    "joining 2 quorums'",
+    "joining a quorum's",
+    "], a quorum's",
+    "before d, and",
+    "without d, and",
+    ": none, and it needs",
+    "A1 A2, and it needs",
+  ] {
     expect lines.any(line => line.contains(words) and line.contains("\n{margin}"))
   }
 }

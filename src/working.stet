@@ -1,6 +1,6 @@
 // The working behind a step of the story, as it follows from the ballots that the node held.
 import ./ballots { Round, Tally }
-import ./history { Conflicts, History }
+import ./history { Command, Conflicts, History }
 
 // Says that the prefix is the greatest that these acceptors' votes in a round have in common.
 pub data Meet { prefix: History, round: Round, acceptors: List<Size> }
@@ -20,4 +20,16 @@ fn positions_where(histories: [History], passes: fn(History) -> Bool) -> List<Si
 pub fn quorums_meet(held: Tally, prefix: History, round: Round, conflicts: Conflicts) -> Meet {
   acceptors = positions_where(held.histories(round), vote => prefix.is_extended_by(vote, conflicts))
   Meet { prefix, round, acceptors }
+}
+
+// The meet of two acceptors' votes, spelled in the first one's order.
+pub fn pairs_meet(held: Tally, one: Size, other: Size, round: Round, conflicts: Conflicts) -> Meet {
+  votes = held.histories(round)
+  prefix = votes[one].meet(votes[other], conflicts)
+  Meet { prefix, round, acceptors: [min(one, other), max(one, other)] }
+}
+
+// The acceptors whose votes in the round have the command, wherever they put it.
+pub fn voters_for(held: Tally, command: Command, round: Round) -> List<Size> {
+  positions_where(held.histories(round), vote => vote.has(command))
 }
