@@ -1,7 +1,7 @@
 // Puts a run into words. Acceptors are A1, A2 and so on, learners are L1, L2 and so on, and the
 // coordinator is C.
 import ./ballots { Config, Round, Tally, is_fast }
-import ./coordinator { Cause }
+import ./coordinator { Cause, needed_support, safe_history }
 import ./diagram
 import ./history { Command, History }
 import ./simulation { Event, Run }
@@ -106,8 +106,35 @@ fn show_working(event: Event, held: Tally, config: Config, names: [Text]) -> Lis
       listed = if voters.is_empty() { Text("none") } else { voters.join(" ") }
       ["votes for {names[command]}: {listed}, and it needs {config.fast_quorum()}"]
     }
-    :proposed(_) | :accepted(_, _) | :began(_, :start | :recovered) | :ordered(_) => []
+    :ordered(request) => show_request(request.history, held, config, names)
+    :proposed(_) | :accepted(_, _) | :began(_, :start | :recovered) => []
   }
+}
+
+// How a round's first request follows from the promises.
+fn show_request(request: History, promises: Tally, config: Config, names: [Text]) -> List<Text> {
+  var lines = List<Text>()
+  for acceptor, known in promises.ballots {
+    vote = known else continue
+    history = spell(vote.history, names)
+    lines.push("A{acceptor + 1} promised, with {history} from round {vote.round}")
+  }
+
+  kept = safe_history(promises, config)
+  meets = working.kept_meets(promises, kept, config.conflicts)
+  var equation = spell(kept, names)
+  if meets.size >= 2 {
+    equation.add(" = {meets.map(meet => spell(meet.prefix, names)).join(" ⊔ ")}")
+  }
+
+  round = promises.latest_round()
+  share = "{needed_support(promises, round)} of the {promises.voters(round)}"
+  lines.push("C keeps {equation}, all that's common to at least {share} from round {round}")
+  for meet in meets { lines.push(meet_line(meet, promises, names)) }
+
+  rest = request.commands[kept.size()..].map(command => names[command])
+  if not rest.is_empty() { lines.push("C appends {rest.join(" ")}") }
+  lines
 }
 
 fn show_order(

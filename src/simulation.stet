@@ -229,7 +229,9 @@ fn Simulation.deliver_to_coordinator(edit self, id: MessageId) {
   if @cluster.coordinator.round != round {
     @note_new_round()
   } else if @cluster.coordinator.proposal is some(history) and history != proposal {
-    @note(:ordered(Ballot { round, history }))
+    // A round's later requests only append to its first.
+    held = if proposal is none { @snapshot(@cluster.coordinator.promises) } else { none }
+    @note(:ordered(Ballot { round, history }), held)
   }
 }
 

@@ -219,6 +219,7 @@ type Narrator {
   // The rest is what has reached the coordinator.
   round: Round = 0,
   votes: List<Ballot?>,
+  promises: List<Ballot?>,
   heard: List<Command> = [],
   // The oldest command that lacked a quorum, at each retry in this round.
   waits: List<Command> = [],
@@ -234,6 +235,7 @@ fn Narrator.new(model: Model, settings: Settings) -> Narrator {
     explains: settings.explains,
     learners: List.filled(settings.learners, Pupil { votes }),
     votes,
+    promises: votes,
   }
 }
 
@@ -325,7 +327,10 @@ fn Narrator.hear(edit self, commands: [Command]) {
 fn Narrator.reasons(edit self, message: Message) -> List<Reason> {
   match message {
     :propose(command) => @hear([command])
-    :promise(_, round, vote) if round == @round and @is_preparing() => @hear(vote.history.commands)
+    :promise(acceptor, round, vote) if round == @round and @is_preparing() => {
+      @hear(vote.history.commands)
+      @promises[acceptor] = vote
+    }
     :vote(acceptor, vote) if vote.round == @round => {
       @hear(vote.history.commands)
       keep_latest(edit @votes[acceptor], vote)
@@ -363,10 +368,63 @@ fn Narrator.ends_round(edit self, reasons: [Reason]) -> Wordings {
   if reasons.is_empty() { return [] }
   @round += 1
   @votes = List.filled_by(@votes.size, _ => none)
+  @promises = @votes
   @waits.clear()
   reasons.map(reason => {
     @with_working("C {reason.words}, and prepares {round_name(@round)}", reason.working)
   })
+}
+
+// The shortest prefix of the sequence, up to swaps, that has the command.
+fn past_of(model: Model, sequence: [Command], command: Command) -> List<Command> {
+  pasts = model.spellings(sequence)
+    .filter_map(spelling => { spelling.find(command).map(at => copy spelling[..at + 1]) })
+
+  pasts.min_by(past => past.size) else panic("the sequence lacks the command")
+}
+
+// Each kept command's group of voters, unless its prefix is a repeat or is within another's.
+fn backing_groups(model: Model, counted: [Voter], kept: [Command]) -> List<Group> {
+  var groups = List<Group>()
+  for command in kept {
+    past = past_of(model, kept, command)
+    group = Group.new(model, counted.filter(voter => model.is_prefix(past, voter.vote)), kept)
+    if groups.all(other => other.prefix != group.prefix) { groups.push(group) }
+  }
+
+  groups
+    .filter(group => groups.count(other => model.is_prefix(group.prefix, other.prefix)) == 1)
+    .sorted_by(group => group.voters.map(voter => voter.number))
+}
+
+// Tries every group of the promised votes, to find the working for a round's first request.
+fn Narrator.request_working(self, request: [Command]) -> List<Text> {
+  var lines = List<Text>(), latest: Round = 0
+  for at, known in @promises {
+    vote = known else continue
+    lines.push("A{at + 1} promised, with {spelled(vote.history.commands)} from round {vote.round}")
+    latest = max(latest, vote.round)
+  }
+
+  counted = voters_in(@promises, latest)
+  var needed = 1
+  while latest % 2 == 0 and 2 * needed <= counted.size { needed += 1 }
+  meets = groups_of(counted, needed).map(voters => Group.new(@model, voters, request).prefix)
+  kept = request.filter(command => meets.any(meet => meet.has(command)))
+  expect_join(@model, meets, kept)
+  expect @model.is_prefix(kept, request)
+
+  groups = backing_groups(@model, counted, kept)
+  expect_join(@model, groups.map(group => copy group.prefix), kept)
+  terms = groups.map(group => spelled(group.prefix)).join(" ⊔ ")
+  equation = if groups.size < 2 { spelled(kept) } else { "{spelled(kept)} = {terms}" }
+  lines.push(
+    "C keeps {equation}, all that's common to at least {needed} of the {counted.size} from round {latest}"
+  )
+  lines.append(groups.map(group => group.meet_line(latest)))
+  rest = request.filter(command => not kept.has(command)).map(command => names[command])
+  if rest.size > 0 { lines.push("C appends {rest.join(" ")}") }
+  lines
 }
 
 // A message isn't told if it's a repeat, or if it has the empty history that every node starts
@@ -378,9 +436,11 @@ fn Narrator.sends(self, message: Message) -> Wordings {
     :vote(acceptor, vote) if vote != ballot(0, []) => [
       "  A{acceptor + 1} accepts {spelled(vote.history.commands)} in round {vote.round}",
     ]
-    :accept(asked) if asked != ballot(0, []) => [
-      "C asks for {spelled(asked.history.commands)} in {round_name(asked.round)}",
-    ]
+    :accept(asked) if asked != ballot(0, []) => {
+      line = "C asks for {spelled(asked.history.commands)} in {round_name(asked.round)}"
+      if not (@explains and @is_preparing()) { return [line] }
+      [@with_working(line, @request_working(asked.history.commands))]
+    }
     else => []
   }
 }
@@ -531,6 +591,12 @@ test "such runs reach every form of the working" {
     "without d, and",
     ": none, and it needs",
     "A1 A2, and it needs",
+    "with [] from round 0",
+    "C keeps [],",
+    "C keeps [a b] = ",
+    "C appends",
+    "1 of the 1 from round 2",
+    "1 of the 3 from round 1",
   ] {
     expect lines.any(line => line.contains(words) and line.contains("\n{margin}"))
   }

@@ -1,5 +1,5 @@
 // The working behind a step of the story, as it follows from the ballots that the node held.
-import ./ballots { Round, Tally }
+import ./ballots { Ballot, Round, Tally, shared_by }
 import ./history { Command, Conflicts, History }
 
 // Says that the prefix is the greatest that these acceptors' votes in a round have in common.
@@ -32,4 +32,25 @@ pub fn pairs_meet(held: Tally, one: Size, other: Size, round: Round, conflicts: 
 // The acceptors whose votes in the round have the command, wherever they put it.
 pub fn voters_for(held: Tally, command: Command, round: Round) -> List<Size> {
   positions_where(held.histories(round), vote => vote.has(command))
+}
+
+// The meets whose join is what the coordinator keeps from these promises, spelled in its order.
+// Each is that of all the latest votes that have some kept command with the same past, and none is
+// a prefix of another.
+pub fn kept_meets(promises: Tally, kept: History, conflicts: Conflicts) -> List<Meet> {
+  round = promises.latest_round()
+  shares = promises.meets(Ballot { round, history: kept }, conflicts)
+  var meets = List<Meet>()
+  for command in kept.commands {
+    // A command's own meet is a prefix of any other that has it.
+    if meets.any(meet => meet.prefix.has(command)) { continue }
+    backing = shares.filter(share => share.has(command))
+    prefix = shared_by(backing.size, backing, kept)
+    meets.retain(meet => not meet.prefix.commands.all(each => prefix.has(each)))
+    acceptors = positions_where(shares, share => share.has(command))
+    meets.push(Meet { prefix, round, acceptors })
+  }
+
+  meets.sort_by(meet => meet.acceptors[..])
+  meets
 }
