@@ -602,6 +602,49 @@ test "such runs reach every form of the working" {
   }
 }
 
+// The first history in the text.
+fn read_history(text: Str) -> List<Command> {
+  (_, some(rest)) = text.cut('[') else panic("it has no history")
+  rest.cut(']').0.words().map(name => names.find(name) else panic("not a command"))
+}
+
+fn read_round(line: Str) -> Int {
+  (_, some(number)) = line.cut_last(' ') else panic("it's one word")
+  number.to_int() else panic("it doesn't end with a round")
+}
+
+// Checks the printed working, and counts the prefixes that were only learned after being kept.
+fn check_keeping(model: Model, settings: Settings) -> Int {
+  steps = check_story(model, Settings { ..settings, explains: true })
+  var late = 0
+  for kept_at, request in steps {
+    (_, some(keeps)) = request.cut_text("C keeps ") else continue
+    for learned_at, step in steps {
+      if not step.contains(" learns ") { continue }
+      for meet in step.lines()[1..] {
+        if read_round(meet) >= read_round(request.lines()[0]) { continue }
+        expect model.is_prefix(read_history(meet), read_history(keeps))
+        if learned_at > kept_at { late += 1 }
+      }
+    }
+  }
+
+  late
+}
+
+test "what's kept extends each prefix that's learned from an earlier round" (
+  model: Model,
+  small: Small,
+  loss: Loss,
+) {
+  _ = check_keeping(model, Settings { ..small.settings(), loss })
+}
+
+test "in such runs, some of those prefixes are only learned afterwards" {
+  runs = List.filled_by(60, seed => Small { ..usual, learners: 4, delay: 9, gap: 4, seed })
+  expect runs.sum(small => check_keeping(Model { commuting: [(0, 1)] }, small.settings())) >= 5
+}
+
 fn addressees(message: Message, settings: Settings) -> List<Node> {
   var nodes = List<Node>()
   if message is :propose(_) | :prepare(_) | :accept(_) {

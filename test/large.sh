@@ -23,3 +23,13 @@ test "$(grep -c '●' out)" -eq 8
 printf 'commands: a b c d e f\ncommute: a b c d e f\n' |
   "$PROGRAM" --acceptors 301 --gap 0 --seed 13 > out
 grep -qF "L1 learns [a c b] = [a] ⊔ [c] ⊔ [b], joining 2 quorums' common prefixes" out
+
+# Explaining 1,000 acceptors names a whole majority and whole quorums, and adds nothing else.
+printf 'commands: a b c d e f\ncommute: a b c d e\n' > six
+"$PROGRAM" six --acceptors 1000 --gap 0 --loss 30 > plain
+"$PROGRAM" six --acceptors 1000 --gap 0 --loss 30 --explain > out
+grep -v '^            ' out | cmp - plain
+test "$(sed '/C keeps/q' out | grep -c ' promised, with ')" -eq 501
+grep -A1 ' learns ' out | grep '⊓' | awk -F '⊓' '
+  NF != (/[13579]$/ ? 501 : 750) { exit 1 }
+  END { if (NR == 0) exit 1 }'
