@@ -229,7 +229,13 @@ pub fn History.meet(self, other: History, conflicts: Conflicts) -> History {
 }
 
 pub fn History.is_extended_by(self, longer: History, conflicts: Conflicts) -> Bool {
+  claim result == @is_prefix_of(longer, conflicts)
+
   common = @meet(longer, conflicts)
+  proof if @is_prefix_of(longer, conflicts) {
+    meet_is_greatest_prefix(self, longer, self, conflicts)
+  }
+
   @commands.all(command => common.has(command))
 }
 

@@ -91,7 +91,7 @@ fn show_working(event: Event, held: Tally, config: Config, names: [Text]) -> Lis
     :learned(_, round, _, prefixes, after) => {
       told: List<History> = if is_one_prefix(prefixes, after) { [after] } else { prefixes }
       told.map(prefix => {
-        meet_line(working.quorums_meet(held, prefix, round, config.conflicts), held, names)
+        meet_line(working.quorums_meet(held, prefix, round, config), held, names)
       })
     }
     :began(round, :collision(one, other, clash)) => {

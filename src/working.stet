@@ -1,15 +1,48 @@
 // The working behind a step of the story, as it follows from the ballots that the node held.
-import ./ballots { Ballot, Round, Tally, shared_by }
-import ./history { Command, Conflicts, History }
+import ./ballots { Ballot, Config, Round, Tally, extends, shared_by }
+import ./history { Command, Conflicts, History, meet_is_greatest_prefix }
 
 // Says that the prefix is the greatest that these acceptors' votes in a round have in common.
 pub data Meet { prefix: History, round: Round, acceptors: List<Size> }
 
-// The positions of the items that pass the test, in increasing order.
-fn positions_where(histories: [History], passes: fn(History) -> Bool) -> List<Size> {
+// Whether that's true of the votes in the tally, and the acceptors are in increasing order.
+pub spec fn Meet.is_exact(self, held: Tally, conflicts: Conflicts) -> Bool {
+  is_increasing(@acceptors)
+    and (every acceptor in @acceptors {
+      is_extended_at(held, acceptor, @prefix, @round, conflicts)
+    })
+    and every other: History {
+      other.is_prefix_of(@prefix, conflicts)
+        == every acceptor in @acceptors { is_extended_at(held, acceptor, other, @round, conflicts) }
+    }
+}
+
+spec fn is_extended_at(
+  held: Tally,
+  acceptor: Size,
+  prefix: History,
+  round: Round,
+  conflicts: Conflicts,
+) -> Bool {
+  held.ballots.get(acceptor) is some(known) and extends(known, prefix, round, conflicts)
+}
+
+spec fn is_increasing(positions: [Size]) -> Bool {
+  every j in 0..positions.size {
+    every i in 0..j { positions[i] < positions[j] }
+  }
+}
+
+fn positions_where<T>(items: [T], passes: fn(T) -> Bool) -> List<Size> {
+  claim is_increasing(result) and result.size == items.count(passes)
+  claim every at: Size { result.has(at) == (at < items.size and passes(items[at])) }
+
   var positions = List<Size>()
-  for at, history in histories {
-    if passes(history) { positions.push(at) }
+  for at, item in items {
+    invariant is_increasing(positions) and positions.size == items[..at].count(passes)
+    invariant every each: Size { positions.has(each) == (each < at and passes(items[each])) }
+
+    if passes(item) { positions.push(at) }
   }
 
   positions
@@ -17,20 +50,59 @@ fn positions_where(histories: [History], passes: fn(History) -> Bool) -> List<Si
 
 // Finds the quorum behind a prefix that a learner has just learned. It's all the votes that extend
 // the prefix, since that was one vote short until now.
-pub fn quorums_meet(held: Tally, prefix: History, round: Round, conflicts: Conflicts) -> Meet {
-  acceptors = positions_where(held.histories(round), vote => prefix.is_extended_by(vote, conflicts))
+pub fn quorums_meet(held: Tally, prefix: History, round: Round, config: Config) -> Meet {
+  claim result.prefix == prefix and result.round == round
+  claim if held.is_quorums_meet(prefix, round, config) {
+    result.is_exact(held, config.conflicts) and result.acceptors.size == config.quorum(round)
+  }
+
+  acceptors = positions_where(held.ballots, known => {
+    known is some(vote)
+      and vote.round == round
+      and prefix.is_extended_by(vote.history, config.conflicts)
+  })
+
   Meet { prefix, round, acceptors }
 }
 
 // The meet of two acceptors' votes, spelled in the first one's order.
 pub fn pairs_meet(held: Tally, one: Size, other: Size, round: Round, conflicts: Conflicts) -> Meet {
+  claim result.round == round
+  claim every acceptor: Size {
+    result.acceptors.has(acceptor) == (acceptor == one or acceptor == other)
+  }
+
+  claim if one != other
+      and held.ballots[one] is some(mine)
+      and held.ballots[other] is some(theirs)
+      and mine.round == round
+      and theirs.round == round {
+    result.is_exact(held, conflicts)
+  }
+
   votes = held.histories(round)
   prefix = votes[one].meet(votes[other], conflicts)
+  prove every common: History {
+    if common.is_prefix_of(votes[one], conflicts) and common.is_prefix_of(votes[other], conflicts) {
+      common.is_prefix_of(prefix, conflicts)
+    }
+  } by {
+    meet_is_greatest_prefix(votes[one], votes[other], common, conflicts)
+  }
+
   Meet { prefix, round, acceptors: [min(one, other), max(one, other)] }
 }
 
 // The acceptors whose votes in the round have the command, wherever they put it.
 pub fn voters_for(held: Tally, command: Command, round: Round) -> List<Size> {
+  claim is_increasing(result)
+  claim every acceptor: Size {
+    result.has(acceptor)
+      == (held.ballots.get(acceptor) is some(some(vote))
+        and vote.round == round
+        and vote.history.has(command))
+  }
+
   positions_where(held.histories(round), vote => vote.has(command))
 }
 

@@ -1,4 +1,3 @@
-import ./ballots { Config }
 import ./coordinator { safe_history }
 import ./model { Model, ballot }
 
