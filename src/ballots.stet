@@ -1,5 +1,5 @@
 // Rounds, quorums and votes, and what a set of votes has in common.
-import ./history { Command, Conflicts, History }
+import ./history { Command, Conflicts, History, agreement_is_shared, prefix_agrees }
 import ./proofs/counting
 
 part proofs/ballots

@@ -1,6 +1,8 @@
 // The coordinator watches the votes of a fast round, and starts a recovery round if they collide
 // or stall. Once a fast quorum has voted in that, it opens the next fast round.
-import ./ballots { Ballot, Config, Round, Tally, holders, is_fast }
+import ./ballots {
+  Ballot, Config, Round, Tally, extending_is_support, extends, holders, is_fast, support_is_shared,
+}
 import ./history {
   Clash, Command, Conflicts, History, agreement_is_mutual, agreement_is_shared, agreement_lasts,
   prefix_agrees,
@@ -302,6 +304,10 @@ fn find_collision(acceptor: Size, vote: Ballot, votes: Tally, config: Config) ->
 // compatible.
 pub fn safe_history(promises: Tally, config: Config) -> History {
   claim is_covered(promises, result, config.conflicts)
+  claim if is_orderly(promises, promises.latest_round(), config.conflicts) {
+    is_supported(promises, result, config.conflicts)
+  }
+
   claim every command: Command {
     if result.has(command) { promises.mentions(command) }
   }
@@ -311,6 +317,9 @@ pub fn safe_history(promises: Tally, config: Config) -> History {
   var safe = History.empty()
   for at, known in promises.ballots {
     invariant is_backed(promises, round, safe, config.conflicts)
+    invariant every command: Command {
+      if safe.has(command) { is_shared(promises, round, command, config.conflicts) }
+    }
 
     // The pieces are compatible, so each join keeps all that came before.
     invariant if is_orderly(promises, round, config.conflicts) {
@@ -326,10 +335,17 @@ pub fn safe_history(promises: Tally, config: Config) -> History {
   }
 
   proof all_shared_is_covered(promises, round, safe, config.conflicts)
+  proof only_shared_is_kept(promises, safe, config.conflicts)
   safe
 }
 
 pub fn needed_support(promises: Tally, round: Round) -> Int {
+  claim if is_fast(round) {
+    2 * (result - 1) <= promises.voters(round) < 2 * result
+  } else {
+    result == 1
+  }
+
   if is_fast(round) { promises.voters(round) / 2 + 1 } else { 1 }
 }
 
@@ -347,6 +363,17 @@ pub spec fn is_covered(promises: Tally, history: History, conflicts: Conflicts) 
           and promises.support(past, command, conflicts) >= needed_support(promises, past.round) {
         past.history.agrees_on(history, command, conflicts)
       }
+    }
+  }
+}
+
+// Whether enough of the latest votes share each of the history's commands, with its past.
+pub spec fn is_supported(promises: Tally, history: History, conflicts: Conflicts) -> Bool {
+  round = promises.latest_round()
+  every command: Command {
+    if history.has(command) {
+      promises.support(Ballot { round, history }, command, conflicts)
+        >= needed_support(promises, round)
     }
   }
 }

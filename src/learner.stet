@@ -1,6 +1,6 @@
 // A learner learns each history that a quorum's votes in one round all extend.
-import ./ballots { Ballot, Config, Tally, extends, holders, shared_by }
-import ./history { Command, Conflicts, History, agreement_is_shared, meet_is_greatest_prefix }
+import ./ballots { Ballot, Config, Tally, extends, held_by_all, shared_by, support_is_shared }
+import ./history { Command, Conflicts, History, common_prefixes_agree }
 
 part proofs/learner
 

@@ -1,6 +1,10 @@
 // The working behind a step of the story, as it follows from the ballots that the node held.
-import ./ballots { Ballot, Config, Round, Tally, extends, shared_by }
-import ./history { Command, Conflicts, History, meet_is_greatest_prefix }
+import ./ballots { Ballot, Config, Round, Tally, extends, held_by_all, shared_by }
+import ./coordinator { common_prefix_is_kept, is_covered, is_orderly, is_supported, needed_support }
+import ./history { Command, Conflicts, History, common_prefixes_agree, meet_is_greatest_prefix }
+import ./proofs/counting
+
+part proofs/working
 
 // Says that the prefix is the greatest that these acceptors' votes in a round have in common.
 pub data Meet { prefix: History, round: Round, acceptors: List<Size> }
@@ -110,19 +114,79 @@ pub fn voters_for(held: Tally, command: Command, round: Round) -> List<Size> {
 // Each is that of all the latest votes that have some kept command with the same past, and none is
 // a prefix of another.
 pub fn kept_meets(promises: Tally, kept: History, conflicts: Conflicts) -> List<Meet> {
+  // Each is exact, and is the meet of enough votes: those that support one of the kept commands.
+  claim if is_kept(promises, kept, conflicts) {
+    every meet in result { meet.backs(promises, kept, conflicts) }
+  }
+
+  // What's kept is exactly their join.
+  claim every other: History {
+    kept.is_prefix_of(other, conflicts)
+      == every meet in result { meet.prefix.is_prefix_of(other, conflicts) }
+  }
+
   round = promises.latest_round()
   shares = promises.meets(Ballot { round, history: kept }, conflicts)
   var meets = List<Meet>()
-  for command in kept.commands {
+  for at, command in kept.commands {
+    invariant every meet in meets { meet.prefix.is_prefix_of(kept, conflicts) }
+    invariant every done in kept.commands[..at] {
+      any meet in meets { meet.prefix.has(done) }
+    }
+
+    invariant if is_kept(promises, kept, conflicts) {
+      every meet in meets { meet.backs(promises, kept, conflicts) }
+    }
+
     // A command's own meet is a prefix of any other that has it.
-    if meets.any(meet => meet.prefix.has(command)) { continue }
+    if meets.any(found => found.prefix.has(command)) { continue }
     backing = shares.filter(share => share.has(command))
     prefix = shared_by(backing.size, backing, kept)
-    meets.retain(meet => not meet.prefix.commands.all(each => prefix.has(each)))
+    meets.retain(found => not found.prefix.commands.all(each => prefix.has(each)))
     acceptors = positions_where(shares, share => share.has(command))
-    meets.push(Meet { prefix, round, acceptors })
+    meet = Meet { prefix, round, acceptors }
+    proof held_by_all(shares, backing, command)
+    proof if is_kept(promises, kept, conflicts) {
+      supporters_back_it(promises, kept, command, meet, conflicts)
+    }
+
+    meets.push(meet)
   }
 
   meets.sort_by(meet => meet.acceptors[..])
   meets
+}
+
+// Whether the history has just what enough of the latest promised votes share, as `safe_history`'s
+// does.
+pub spec fn is_kept(promises: Tally, history: History, conflicts: Conflicts) -> Bool {
+  is_orderly(promises, promises.latest_round(), conflicts)
+    and is_covered(promises, history, conflicts)
+    and is_supported(promises, history, conflicts)
+}
+
+spec fn Meet.backs(self, promises: Tally, kept: History, conflicts: Conflicts) -> Bool {
+  @round == promises.latest_round()
+    and @is_exact(promises, conflicts)
+    and @acceptors.size >= needed_support(promises, @round)
+    and any command: Command {
+      @prefix.has(command) and @names_supporters(promises, kept, command, conflicts)
+    }
+}
+
+// Whether it names just the acceptors whose votes have the command with the past that it's kept
+// with.
+spec fn Meet.names_supporters(
+  self,
+  promises: Tally,
+  kept: History,
+  command: Command,
+  conflicts: Conflicts,
+) -> Bool {
+  every acceptor: Size {
+    @acceptors.has(acceptor)
+      == (promises.ballots.get(acceptor) is some(some(vote))
+        and vote.round == @round
+        and kept.agrees_on(vote.history, command, conflicts))
+  }
 }

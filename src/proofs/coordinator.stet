@@ -189,3 +189,55 @@ proof fn appending_keeps_cover(
     agreement_lasts(past, safe, longer, command, conflicts)
   }
 }
+
+// Whether some vote from the round has the command with a past that enough others share.
+spec fn is_shared(promises: Tally, round: Round, command: Command, conflicts: Conflicts) -> Bool {
+  any vote: Ballot {
+    vote.round == round
+      and promises.support(vote, command, conflicts) >= needed_support(promises, round)
+  }
+}
+
+// A command is kept with the very past that it's shared with.
+proof fn only_shared_is_kept(promises: Tally, safe: History, conflicts: Conflicts) {
+  spec round = promises.latest_round()
+
+  require is_covered(promises, safe, conflicts)
+  require every command: Command {
+    if safe.has(command) { is_shared(promises, round, command, conflicts) }
+  }
+
+  claim if is_orderly(promises, round, conflicts) { is_supported(promises, safe, conflicts) }
+
+  spec kept = Ballot { round, history: safe }
+  prove every past: Ballot {
+    every command: Command {
+      if kept.supports(past, command, conflicts) {
+        promises.support(past, command, conflicts) <= promises.support(kept, command, conflicts)
+      }
+    }
+  } by {
+    support_is_shared(promises, past, kept, command, conflicts)
+  }
+}
+
+// So what's kept extends the meet of any large enough group of the latest votes.
+pub proof fn common_prefix_is_kept(
+  promises: Tally,
+  kept: History,
+  prefix: History,
+  conflicts: Conflicts,
+) {
+  spec round = promises.latest_round()
+
+  require is_orderly(promises, round, conflicts), is_covered(promises, kept, conflicts)
+  require promises.ballots.count(known => extends(known, prefix, round, conflicts))
+    >= needed_support(promises, round)
+
+  claim prefix.is_prefix_of(kept, conflicts)
+
+  extending_is_support(promises, prefix, round, conflicts)
+  prove every command: Command {
+    if prefix.has(command) { prefix.agrees_on(kept, command, conflicts) }
+  }
+}

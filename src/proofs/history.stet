@@ -176,3 +176,19 @@ proof fn can_be_next(
   claim a.agrees_on(b, command, conflicts)
     == (a_rest.can_start_with(command, conflicts) and b_rest.can_start_with(command, conflicts))
 }
+
+pub proof fn common_prefixes_agree(
+  prefix: History,
+  one: History,
+  other: History,
+  conflicts: Conflicts,
+) {
+  require prefix.is_prefix_of(one, conflicts)
+  claim prefix.is_prefix_of(other, conflicts) == every a: Command {
+    if prefix.has(a) { one.agrees_on(other, a, conflicts) }
+  }
+
+  if prefix.is_prefix_of(other, conflicts) {
+    meet_is_greatest_prefix(one, other, prefix, conflicts)
+  }
+}

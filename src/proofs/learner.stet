@@ -29,34 +29,6 @@ proof fn recording_adds_one_supporter(
   }
 }
 
-proof fn support_is_shared(
-  votes: Tally,
-  past: Ballot,
-  vote: Ballot,
-  command: Command,
-  conflicts: Conflicts,
-) {
-  require vote.supports(past, command, conflicts)
-  claim votes.support(past, command, conflicts) <= votes.support(vote, command, conflicts)
-
-  prove every other: History {
-    if past.history.agrees_on(other, command, conflicts) {
-      vote.history.agrees_on(other, command, conflicts)
-    }
-  } by {
-    agreement_is_shared(past.history, vote.history, other, command, conflicts)
-  }
-}
-
-proof fn held_by_all(meets: [History], quorum: [History], command: Command) {
-  require quorum == meets.filter(meet => meet.has(command))
-  claim every a: Command {
-    (holders(quorum, a) >= quorum.size) == every meet in meets {
-      if meet.has(command) { meet.has(a) }
-    }
-  }
-}
-
 // The commands that all of a command's supporters support make up their greatest common prefix.
 proof fn supporters_share_their_meet(
   votes: Tally,
@@ -100,20 +72,4 @@ proof fn supporters_share_their_meet(
 
   prove votes.ballots.count(known => extends(known, prefix, vote.round, conflicts))
     == votes.support(vote, command, conflicts)
-}
-
-proof fn common_prefixes_agree(
-  prefix: History,
-  one: History,
-  other: History,
-  conflicts: Conflicts,
-) {
-  require prefix.is_prefix_of(one, conflicts)
-  claim prefix.is_prefix_of(other, conflicts) == every a: Command {
-    if prefix.has(a) { one.agrees_on(other, a, conflicts) }
-  }
-
-  if prefix.is_prefix_of(other, conflicts) {
-    meet_is_greatest_prefix(one, other, prefix, conflicts)
-  }
 }
