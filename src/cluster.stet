@@ -1,8 +1,8 @@
 // All the nodes, and every message that they've sent. The caller plays the network: it may deliver
 // any sent message to any node, at any time and any number of times, but it can't make one up.
 import ./acceptor { Acceptor }
-import ./ballots { Config, Round, extends, is_fast }
-import ./coordinator { Coordinator }
+import ./ballots { Config, Round, Tally, extends, is_fast }
+import ./coordinator { Coordinator, safe_history }
 import ./history { Command, Conflicts, History, prefixes_are_swaps_and_appends, prefixes_join_to }
 import ./learner { Learner }
 import ./messages { Message }
@@ -52,6 +52,9 @@ pub type Cluster {
       and has_ordered(@sent, one, @coordinator.round - 1, clash.first, clash.second)
       and has_ordered(@sent, other, @coordinator.round - 1, clash.second, clash.first)
   }
+  // The votes that it ended the last round with were really sent, and show why it did.
+  claim world_of(@config, @acceptors, @sent).has_votes(@coordinator.ended_votes)
+  claim @coordinator.cause.is_shown_by(@coordinator.ended_votes, @coordinator.round - 1, @config)
   // A fast round never goes on with incompatible votes in the coordinator's hands.
   claim if is_fast(@coordinator.round) {
     @coordinator.votes.are_compatible(@coordinator.round, @config.conflicts)
@@ -101,6 +104,8 @@ spec fn world_of(config: Config, acceptors: [Acceptor], sent: [Message]) -> Worl
   World { config, acceptors, sent }
 }
 
+pub spec fn Cluster.world(self) -> World { world_of(@config, @acceptors, @sent) }
+
 // Conflicting commands are learned in the same order everywhere, and any two learned histories have
 // a common extension.
 pub proof fn learners_agree(cluster: Cluster, one: Size, other: Size) {
@@ -147,6 +152,36 @@ pub proof fn quorums_are_learned(cluster: Cluster, learner: Size, round: Round, 
   steps.prefix_is_learned(world, cluster.learners[learner], round, prefix)
 }
 
+// What's kept from a majority's promises extends each quorum's common prefix from an earlier round.
+// Messages stay in `sent`, so it doesn't matter which were sent, or delivered, first.
+pub proof fn keeping_loses_nothing(
+  cluster: Cluster,
+  round: Round,
+  promises: Tally,
+  earlier: Round,
+  votes: Tally,
+  prefix: History,
+) {
+  spec config = cluster.config
+
+  require cluster.world().has_promises(round, promises), promises.size() >= config.majority()
+  require cluster.world().has_votes(votes),
+    votes.is_quorums_meet(prefix, earlier, config),
+    earlier < round
+
+  claim prefix.is_prefix_of(safe_history(promises, config), config.conflicts)
+
+  cluster.world().covering_is_safe(round, promises, safe_history(promises, config))
+  steps.safe_extends_chosen(
+    cluster.world(),
+    round,
+    safe_history(promises, config),
+    earlier,
+    votes,
+    prefix,
+  )
+}
+
 pub fn Cluster.new(config: Config, learner_count: Size) -> Cluster {
   claim identical(result.config, config) and result.learners.size == learner_count
   claim result.sent.is_empty()
@@ -181,6 +216,12 @@ pub fn Cluster.deliver_to_coordinator(edit self, id: MessageId) {
   claim if @sent[id] is :vote(acceptor, vote) and vote.round == (old @coordinator).round {
     @coordinator.round == vote.round + 1
       or @coordinator.votes.is_updated((old @coordinator).votes, acceptor, vote)
+  }
+
+  // A round's first request follows a majority's promises, and begins with what it keeps of them.
+  claim if (old @coordinator).proposal is none and @coordinator.proposal is some(first) {
+    @coordinator.promises.size() >= @config.majority()
+      and safe_history(@coordinator.promises, @config).commands.is_prefix_of(first.commands)
   }
 
   spec before = world_of(@config, @acceptors, @sent)

@@ -38,6 +38,7 @@ pub type Coordinator {
 
 pub fn Coordinator.new(config: Config) -> Coordinator {
   claim result.round == 0 and result.cause is :start and result.has_heard_nobody(config)
+  claim result.ended_votes == result.votes
   claim every command: Command { not result.knows_of(command) }
 
   Coordinator {
@@ -128,6 +129,20 @@ pub spec fn disagree_on(clash: Clash, one: Ballot, other: Ballot, conflicts: Con
     and other.history.precedes(clash.second, clash.first)
 }
 
+// Whether these votes from a round are a true reason to end it.
+pub spec fn Cause.is_shown_by(self, votes: Tally, round: Int, config: Config) -> Bool {
+  match self {
+    :collision(one, other, clash) => one != other
+      and votes.ballots.get(one) is some(some(mine))
+      and votes.ballots.get(other) is some(some(theirs))
+      and mine.round == round
+      and disagree_on(clash, mine, theirs, config.conflicts)
+    :timeout(command) =>
+      round >= 0 and holders(votes.histories(round), command) < config.fast_quorum()
+    :start | :recovered => true
+  }
+}
+
 // Returns the message that it sends in reply, if any.
 pub fn Coordinator.receive(edit self, message: Message, config: Config) -> Message? {
   claim (old self).may_step(self, message, result, config)
@@ -168,6 +183,21 @@ pub fn Coordinator.receive(edit self, message: Message, config: Config) -> Messa
       and other != sender
       and (old @votes).ballots.get(other) is some(some(theirs))
       and disagree_on(clash, vote, theirs, config.conflicts)
+  }
+
+  // The votes that it ends a round with are those that it held, and the one that has just arrived.
+  claim if @round == old @round {
+    @ended_votes == old @ended_votes
+  } else {
+    message is :vote(sender, vote)
+      and vote.round == old @round
+      and @ended_votes.ballots == (old @votes).ballots.with_item_at(sender, vote)
+      and @cause is :collision(_, _, _) | :recovered
+  }
+
+  // A round's first request begins with what it keeps from the promises.
+  claim if (old @proposal) is none and @proposal is some(first) {
+    safe_history(@promises, config).commands.is_prefix_of(first.commands)
   }
 
   // It keeps each promise until it has a majority's, and then asks for a history at once.
@@ -230,6 +260,7 @@ fn Coordinator.on_vote(edit self, acceptor: Size, vote: Ballot, config: Config) 
 pub fn Coordinator.on_timer(edit self, config: Config) -> Message {
   claim (old self).may_step(self, none, result, config)
   claim @round == old @round or @cause is :timeout(_)
+  claim @ended_votes == if @round == old @round { old @ended_votes } else { old @votes }
   claim every command: Command {
     if @knows_of(command) or result.mentions(command) { (old self).knows_of(command) }
   }

@@ -1,8 +1,8 @@
 // Each step of each node keeps the invariant in proofs/safety.
 import ../acceptor { Acceptor }
-import ../ballots { Ballot, Round, Tally, extends, is_fast }
+import ../ballots { Ballot, Round, Tally, extending_is_support, extends, is_fast }
 import ../coordinator { Coordinator }
-import ../history { Command, History, prefix_agrees }
+import ../history { Command, History }
 import ../learner { Learner }
 import ../messages { Message }
 import ./counting
@@ -175,23 +175,45 @@ pub proof fn prefix_is_learned(world: World, learner: Learner, round: Round, pre
 
   spec past = Ballot { round, history: prefix }
   support_is_real(world, learner.votes, past)
-  prove every a: Command {
-    if prefix.has(a) {
-      learner.votes.support(past, a, conflicts) >= world.config.quorum(round)
-    }
-  } by {
-    prove every other: History {
-      if prefix.is_prefix_of(other, conflicts) { prefix.agrees_on(other, a, conflicts) }
-    } by {
-      prefix_agrees(prefix, other, a, conflicts)
-    }
-  }
-
+  extending_is_support(learner.votes, prefix, round, conflicts)
   prove every a: Command {
     every b: Command {
       if conflicts.between(a, b) and prefix.precedes(a, b) { not learner.learned.precedes(b, a) }
     }
   } by {
     world.one_order_is_chosen(a, b)
+  }
+}
+
+// A history that's safe for a round extends all that a quorum's votes in an earlier one extend.
+pub proof fn safe_extends_chosen(
+  world: World,
+  round: Round,
+  safe: History,
+  earlier: Round,
+  votes: Tally,
+  prefix: History,
+) {
+  spec conflicts = world.config.conflicts
+
+  require world.is_safe(round, safe), earlier < round, world.has_votes(votes)
+  require votes.ballots.count(known => extends(known, prefix, earlier, conflicts))
+    >= world.config.quorum(earlier)
+
+  claim prefix.is_prefix_of(safe, conflicts)
+
+  spec past = Ballot { round: earlier, history: prefix }
+  extending_is_support(votes, prefix, earlier, conflicts)
+  support_is_real(world, votes, past)
+  prove every command: Command {
+    if prefix.has(command) { prefix.agrees_on(safe, command, conflicts) }
+  } by {
+    counting.at_most(
+      world.ids(),
+      id => world.has_voted(id, past, command),
+      world.ids(),
+      id => world.may_vote(id, past, command),
+    )
+    prove world.is_choosable(past, command)
   }
 }
