@@ -2,8 +2,8 @@
 // loss, so a run can be repeated.
 import random
 import ./ballots { Ballot, Config, Round, Tally }
-import ./cluster { Cluster, MessageId, only_grow }
-import ./coordinator { Cause }
+import ./cluster { Cluster, MessageId, keeping_loses_nothing, only_grow }
+import ./coordinator { Cause, is_orderly, safe_history }
 import ./history { Command, History }
 import ./problem { Problem }
 
@@ -36,6 +36,49 @@ pub data Entry {
   held: Tally?,  // The votes or promises that the node acted on, if the event is to be explained.
 }
 
+// Whether any ballots that it holds were really sent, and are a true reason for its event.
+pub spec fn Entry.is_founded(self, cluster: Cluster) -> Bool {
+  held = @held else return true
+  config = cluster.config
+  match @event {
+    :learned(_, round, _, prefixes, _) => cluster.world().has_votes(held)
+      and every prefix in prefixes { held.is_quorums_meet(prefix, round, config) }
+    :began(round, cause) =>
+      cluster.world().has_votes(held) and cause.is_shown_by(held, round - 1, config)
+    :ordered(request) => cluster.world().has_promises(request.round, held)
+      and held.size() >= config.majority()
+      and is_orderly(held, held.latest_round(), config.conflicts)
+      and if safe_history(held, config) returns kept {
+        kept.commands.is_prefix_of(request.history.commands)
+      }
+    :proposed(_) | :accepted(_, _) => false
+  }
+}
+
+// What's kept for a round extends each prefix that's learned from an earlier one, whichever of the
+// two comes first in the story.
+pub proof fn keeping_extends_learning(
+  cluster: Cluster,
+  asking: Entry,
+  learning: Entry,
+  prefix: History,
+) {
+  require asking.is_founded(cluster), learning.is_founded(cluster), learning.held is not none
+  claim if asking.event is :ordered(request)
+      and asking.held is some(promises)
+      and learning.event is :learned(_, round, _, prefixes, _)
+      and prefixes.has(prefix)
+      and round < request.round {
+    prefix.is_prefix_of(safe_history(promises, cluster.config), cluster.config.conflicts)
+  }
+
+  (:ordered(request), some(promises)) = (asking.event, asking.held) else return
+  (:learned(_, round, _, prefixes, _), some(votes)) = (learning.event, learning.held) else return
+  if prefixes.has(prefix) and round < request.round {
+    keeping_loses_nothing(cluster, request.round, promises, round, votes, prefix)
+  }
+}
+
 pub data Run { cluster: Cluster, story: List<Entry> }
 
 type Node = acceptor(Size) | coordinator | learner(Size)
@@ -63,6 +106,7 @@ type Simulation {
     identical(@cluster.config, (old @cluster).config)
       and only_grow((old @cluster).learners, @cluster.learners)
   }
+  claim every entry in @story { entry.is_founded(@cluster) }
   // Only these methods bring in a command.
   claim every method except [schedule_commands, schedule, perform, propose] {
     every command: Command {
@@ -86,6 +130,9 @@ pub fn run(problem: Problem, settings: Settings) -> Run {
   claim every learner in result.cluster.learners {
     every command in learner.learned.commands { command < problem.names.size }
   }
+
+  // The working starts from true facts.
+  claim every entry in result.story { entry.is_founded(result.cluster) }
 
   config = Config { acceptor_count: settings.acceptors, conflicts: problem.conflicts }
   var simulation = Simulation {
@@ -139,6 +186,8 @@ fn Simulation.schedule(edit self, ticks_from_now: Int, action: Action) {
 }
 
 fn Simulation.note(edit self, take event: Event, take held: Tally? = none) {
+  proved require Entry { tick: @now, event, held }.is_founded(@cluster)
+
   @story.push(Entry { tick: @now, event, held })
 }
 
@@ -231,6 +280,11 @@ fn Simulation.deliver_to_coordinator(edit self, id: MessageId) {
   } else if @cluster.coordinator.proposal is some(history) and history != proposal {
     // A round's later requests only append to its first.
     held = if proposal is none { @snapshot(@cluster.coordinator.promises) } else { none }
+    proof @cluster.world().promises_are_orderly(
+      round,
+      @cluster.coordinator.promises,
+      @cluster.coordinator.promises.latest_round(),
+    )
     @note(:ordered(Ballot { round, history }), held)
   }
 }

@@ -166,7 +166,7 @@ proof fn World.promise_reports(
   }
 }
 
-proof fn World.promises_are_orderly(self, round: Round, promises: Tally, earlier: Round) {
+pub proof fn World.promises_are_orderly(self, round: Round, promises: Tally, earlier: Round) {
   require @is_consistent(), @has_promises(round, promises)
   claim is_orderly(promises, earlier, @config.conflicts)
   claim every known in promises.ballots {
