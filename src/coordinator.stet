@@ -348,6 +348,8 @@ pub fn safe_history(promises: Tally, config: Config) -> History {
   var safe = History.empty()
   for at, known in promises.ballots {
     invariant is_backed(promises, round, safe, config.conflicts)
+
+    // Nothing is kept unless enough votes share it.
     invariant every command: Command {
       if safe.has(command) { is_shared(promises, round, command, config.conflicts) }
     }

@@ -214,8 +214,9 @@ pub fn History.meet(self, other: History, conflicts: Conflicts) -> History {
     invariant common.is_prefix_of(self, conflicts) and common.is_prefix_of(other, conflicts)
     invariant my_rest.is_rest_of(self, common) and their_rest.is_rest_of(other, common)
 
-    // Both have the command with the same past just if it can come next in what's left of each.
     prove @rank(command) == at
+
+    // Both have the command with the same past just if it can come next in what's left of each.
     proof can_be_next(self, other, common, my_rest, their_rest, command, conflicts)
     if my_rest.can_start_with(command, conflicts)
         and their_rest.can_start_with(command, conflicts) {

@@ -43,9 +43,6 @@ fn positions_where<T>(items: [T], passes: fn(T) -> Bool) -> List<Size> {
 
   var positions = List<Size>()
   for at, item in items {
-    invariant is_increasing(positions) and positions.size == items[..at].count(passes)
-    invariant every each: Size { positions.has(each) == (each < at and passes(items[each])) }
-
     if passes(item) { positions.push(at) }
   }
 

@@ -207,13 +207,5 @@ pub proof fn safe_extends_chosen(
   support_is_real(world, votes, past)
   prove every command: Command {
     if prefix.has(command) { prefix.agrees_on(safe, command, conflicts) }
-  } by {
-    counting.at_most(
-      world.ids(),
-      id => world.has_voted(id, past, command),
-      world.ids(),
-      id => world.may_vote(id, past, command),
-    )
-    prove world.is_choosable(past, command)
   }
 }

@@ -72,9 +72,5 @@ proof fn supporters_back_it(
         meet.acceptors.has(at) and other.is_prefix_of(vote.history, conflicts)
       }
     }
-
-    prove every a: Command {
-      if other.has(a) { meet.prefix.has(a) }
-    }
   }
 }
