@@ -7,6 +7,7 @@ order at no cost. The program tells what each node does, and draws what each lea
     stet build                                       # writes tmp/main
     tmp/main examples/collision.txt --acceptors 3    # a collision, and its recovery
     tmp/main examples/breakfast.txt --steps          # a diagram at each step of learning
+    tmp/main examples/bank.txt --explain             # the working behind each step
     tmp/main examples/bank.txt --loss 30 --down 2    # a bad network
     tmp/main --help
 
@@ -26,13 +27,29 @@ A history is drawn as its Hasse diagram. A line runs down to each command that c
     │ │
     ●─╯  interest  after ann, bob
 
+`--explain` shows the working, so that you can check the story at a blackboard. Under each step of
+learning, collision, timeout and round's first request, it gives the votes or promises that the node
+held then, which may be older than the latest `accepts` lines. ⊓ is the greatest common prefix. With
+`--quiet` it adds nothing.
+
+       1      L1 learns [a b] = [a] ⊔ [b], joining a quorum's common prefix
+                [b] = A2 [b x a] ⊓ A3 [a b x] ⊓ A4 [a b] in round 0
+       3  C asks for [a b x] in recovery round 1
+                A1 promised, with [a x b] from round 0
+                A2 promised, with [b x a] from round 0
+                A3 promised, with [a b x] from round 0
+                C keeps [a b] = [a] ⊔ [b], all that's common to at least 2 of the 3 from round 0
+                [a] = A1 [a x b] ⊓ A3 [a b x] in round 0
+                [b] = A2 [b x a] ⊓ A3 [a b x] in round 0
+                C appends x
+
 The same options and `--seed` give the same run. The exit code is 0 if every learner learned every
 command, 1 if the run gave up, 2 for bad input and 3 if the output couldn't be written. A closed
 pipe ends it with 141.
 
 ## How it works
 Histories are ordered by "is a prefix of, up to swaps". Any two have a greatest common prefix, their
-meet. They have a smallest common extension, their join ⊔, unless they put two conflicting commands
+meet ⊓. They have a smallest common extension, their join ⊔, unless they put two conflicting commands
 in opposite orders. A command that's missing counts as coming later.
 
 - In a **fast round**, each acceptor appends commands as they arrive, and votes for its history.
@@ -43,8 +60,9 @@ in opposite orders. A command that's missing counts as coming later.
   Then a new fast round begins.
 
 In src/, history.stet has the order, and acceptor.stet, learner.stet and coordinator.stet have each
-node's rules. simulation.stet is the network, and proofs/safety.stet has the argument for agreement.
-proofs/swaps.stet ties the proofs' definitions to swaps.
+node's rules. simulation.stet is the network, and working.stet finds the meets for `--explain`.
+proofs/safety.stet has the argument for agreement, and proofs/swaps.stet ties the proofs' definitions
+to swaps.
 
 ## What's proved
 These hold for any number of nodes and commands, however messages are delayed, reordered, repeated
@@ -80,8 +98,19 @@ or lost. They assume that no node lies or forgets.
 - An acceptor's first vote in a new fast round has every command that clients have got through to it.
 - Any two majorities share an acceptor, as do a majority and any two fast quorums. No smaller sizes would do.
 
+**The working**
+- The votes and promises that are recorded for a step were really sent by those acceptors, and bear the
+  step out. The promises are a majority's, for the request's round.
+- From such votes, each meet is exact, and lists its acceptors by increasing number. A learned prefix's
+  names exactly a quorum. A timeout's list has just the acceptors whose votes have the command.
+- What C keeps is the join of the meets of every group of K of the promised votes from their latest
+  round. K is more than half of those if that round was fast, and otherwise 1. It's also exactly the
+  join of the meets that are found to explain it, and the round's first request begins with it.
+- What C keeps for a round extends every common prefix that any learner learns from an earlier round,
+  even afterwards.
+
 ## What's only tested
-The proofs begin once the input has been read, and stop before anything is put into the story or drawn.
+The proofs begin once the input has been read, and stop before anything is put into words or drawn.
 They say what a node does with a message, and not that one reaches it. If votes are lost, a run can learn
 every command and end without noticing a collision.
 
@@ -89,6 +118,10 @@ every command and end without noticing a collision.
 - Just when timeouts happen and recoveries end, and that a recovery orders every waiting command.
 - The story. On runs of four commands, each line is compared with what a model works out from the
   messages alone, by trying every quorum and every swap.
+- The working, which that model checks too: that the right steps get it, that the ballots which are
+  recorded are the ones that the node held at that moment, and that its lines are made from the right
+  ones. It also checks the wording, spelling and order, and that no kept meet is a prefix of another.
+- That deleting the working gives exactly the run without `--explain`.
 - A diagram's strokes, its labels and the order of its rows, and that equal histories look the same. A
   reader follows the strokes for every way that five commands can commute, and for random histories of
   up to 16.
@@ -101,3 +134,4 @@ proved that the program never panics.
 Time grows with about the cube of the number of commands: 1,000 take a few seconds with `--quiet`,
 and 2,500 up to a minute. It grows with the square of the number of acceptors: with four commands, 3,000
 take a few seconds, and 10,000 about 40. After `stet build`, slow/speed.sh times 1,000 commands.
+`--explain` adds little to those times, and six commands on 1,000 acceptors take a few seconds.
