@@ -1,7 +1,9 @@
 # Notes
 
 ## Open questions about the spec
-None.
+- Which quorum sizes "can't be used"? The ticket for `--fast` and `--recovery` only gives 0 and more than
+  `--acceptors` as examples. Sizes whose quorums needn't overlap can break rules 2, 3 and 12, so they're
+  refused too (rule 15). That means that a seminar can't watch such sizes go wrong.
 
 ## Rules that must always hold
 1. A learner's history only ever grows: nothing is dropped, reordered or learned twice.
@@ -9,7 +11,8 @@ None.
 3. Conflicting commands are learned in the same order everywhere.
 4. Swapping commuting commands never counts as a collision.
 5. Incompatible histories that the coordinator sees in its current fast round trigger a recovery
-   round. Every command is learned in the end, if most acceptors are up and messages get through.
+   round. Every command is learned in the end, if messages get through and as many acceptors are up
+   as a recovery round needs.
 6. A diagram shows exactly the order that a history fixes, so equal histories look the same.
 7. Whatever the story calls a quorum's common prefix is exactly the greatest common prefix of one
    quorum's votes in one round.
@@ -21,6 +24,12 @@ None.
 12. What C keeps for a round extends every common prefix that any learner learns from an earlier
     round, even afterwards.
 13. Deleting the working lines gives exactly the run without `--explain`.
+14. Each quorum that teaches a learner something has exactly the size that the story's first line gives
+    for its kind of round.
+15. Any two recovery quorums share an acceptor, and so do any two fast quorums and a recovery quorum.
+    With N acceptors, that's 2 × recovery > N and 2 × fast + recovery > 2 × N. All such sizes up to N
+    are allowed, and any others are bad input.
+16. Giving the default sizes as options changes nothing in a run.
 
 ## Other rules
 - There is one coordinator, which never fails. Messages may be delayed, repeated or lost, and
@@ -39,14 +48,21 @@ None.
 - Commands are proposed in the order listed, `--gap` ticks apart. That order doesn't bind the nodes.
 - Commands on an `A1:` line are proposed at tick 0, and reach that acceptor at once and without loss.
   One that's down ignores them.
-- Even rounds are fast, and odd ones are recovery rounds. A recovery round's quorum is a majority,
-  and a fast round's is about three quarters: 3 of 3, 4 of 5 or 6 of 7.
+- Even rounds are fast, and odd ones are recovery rounds. By default, a recovery round's quorum is the
+  smallest majority, and a fast round's is about three quarters: 3 of 3, 4 of 5 or 6 of 7. Neither
+  default depends on the other option or on `--down`, and either size may be the larger.
+- In both kinds of round, C waits for a recovery quorum's promises before it asks for a history.
+- Bad sizes are refused before the input is read, and only the first fault is told: a size that isn't
+  from 1 to `--acceptors`, then too small a `--recovery`, then too small a `--fast` for it. The last two
+  messages give the smallest size that would do.
+- A run with too few acceptors up for a round isn't refused. If it's stuck there, it gives up.
 - While a command is unlearned, it and the coordinator's last request are sent again every
   2 × `--delay` + 1 ticks. If the coordinator's oldest waiting command lacks a fast quorum at three
   such retries in a row, a recovery round starts. That's counted as a timeout, and not a collision.
 - Whenever a learner learns something, `--retries` counts afresh. If the retries had stopped while
   that vote was on its way, they start again.
-- A recovery round lasts until a fast quorum has voted in it, so for good if too many are down.
+- A recovery round lasts until the larger of the two sizes has voted in it, so for good if too many
+  are down.
 - A vote that teaches a learner something gets one line. Of the votes that the learner holds from
   that round, it shows each quorum's common prefix that has a new command: whole, spelled in the
   arriving vote's order, and listed as their first new commands stand in that vote.
