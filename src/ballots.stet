@@ -1,6 +1,7 @@
 // Rounds, quorums and votes, and what a set of votes has in common.
 import ./history { Command, Conflicts, History, agreement_is_shared, prefix_agrees }
 import ./proofs/counting
+import ./quorums { AcceptorCount, Quorums }
 
 part proofs/ballots
 
@@ -10,28 +11,12 @@ pub type Round = Int where it >= 0
 
 pub fn is_fast(round: Round) -> Bool { round % 2 == 0 }
 
-pub type AcceptorCount = Size where it >= 1
-
 // What every node knows from the start.
-pub data Config { acceptor_count: AcceptorCount, conflicts: Conflicts }
-
-pub fn Config.majority(self) -> Int {
-  // It's the smallest size at which any two quorums share an acceptor.
-  claim 2 * (result - 1) <= @acceptor_count < 2 * result
-
-  @acceptor_count / 2 + 1
-}
-
-// A fast quorum has more than half of any majority.
-pub fn Config.fast_quorum(self) -> Int {
-  // It's the smallest size at which any two fast quorums and a majority share an acceptor.
-  claim 2 * (result - 1) + @majority() <= 2 * @acceptor_count < 2 * result + @majority()
-
-  @acceptor_count - (@majority() - 1) / 2
-}
+pub data Config { acceptor_count: AcceptorCount, quorums: Quorums, conflicts: Conflicts }
+  where quorums.are_safe_for(acceptor_count)
 
 pub fn Config.quorum(self, round: Round) -> Int {
-  if is_fast(round) { @fast_quorum() } else { @majority() }
+  if is_fast(round) { @quorums.fast } else { @quorums.recovery }
 }
 
 // A history that's proposed or accepted in a round.

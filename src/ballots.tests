@@ -1,5 +1,5 @@
 fn config_of(acceptor_count: AcceptorCount) -> Config {
-  Config { acceptor_count, conflicts: Conflicts.new() }
+  Config { acceptor_count, quorums: Quorums.usual(acceptor_count), conflicts: Conflicts.new() }
 }
 
 test "quorums are as small as Fast Paxos allows" {

@@ -152,8 +152,8 @@ pub proof fn quorums_are_learned(cluster: Cluster, learner: Size, round: Round, 
   steps.prefix_is_learned(world, cluster.learners[learner], round, prefix)
 }
 
-// What's kept from a majority's promises extends each quorum's common prefix from an earlier round.
-// Messages stay in `sent`, so it doesn't matter which were sent, or delivered, first.
+// What's kept from a recovery quorum's promises extends each quorum's common prefix from an earlier
+// round. Messages stay in `sent`, so it doesn't matter which were sent, or delivered, first.
 pub proof fn keeping_loses_nothing(
   cluster: Cluster,
   round: Round,
@@ -164,7 +164,7 @@ pub proof fn keeping_loses_nothing(
 ) {
   spec config = cluster.config
 
-  require cluster.world().has_promises(round, promises), promises.size() >= config.majority()
+  require cluster.world().has_promises(round, promises), promises.size() >= config.quorums.recovery
   require cluster.world().has_votes(votes),
     votes.is_quorums_meet(prefix, earlier, config),
     earlier < round
@@ -218,9 +218,9 @@ pub fn Cluster.deliver_to_coordinator(edit self, id: MessageId) {
       or @coordinator.votes.is_updated((old @coordinator).votes, acceptor, vote)
   }
 
-  // A round's first request follows a majority's promises, and begins with what it keeps of them.
+  // A round's first request follows enough promises, and begins with what it keeps of them.
   claim if (old @coordinator).proposal is none and @coordinator.proposal is some(first) {
-    @coordinator.promises.size() >= @config.majority()
+    @coordinator.promises.size() >= @config.quorums.recovery
       and safe_history(@coordinator.promises, @config).commands.is_prefix_of(first.commands)
   }
 

@@ -36,7 +36,7 @@ fn have_common_extension(histories: [History], model: Model) -> Bool {
 
 // Checks the rules against the model after each step.
 fn run_at_random(model: Model, acceptor_count: SmallCluster, seed: Int) -> Cluster {
-  var cluster = Cluster.new(Config { acceptor_count, conflicts: model.conflicts() }, 3)
+  var cluster = Cluster.new(model.config(acceptor_count), 3)
   var chaos = Chaos { rng: random.new(seed) }
   for _ in 0..1500 {
     before = cluster.learners.map(learner => copy learner.learned)

@@ -1,5 +1,5 @@
 // The coordinator watches the votes of a fast round, and starts a recovery round if they collide
-// or stall. Once a fast quorum has voted in that, it opens the next fast round.
+// or stall. Once the larger of the two quorums has voted in that, it opens the next fast round.
 import ./ballots {
   Ballot, Config, Round, Tally, extending_is_support, extends, holders, is_fast, support_is_shared,
 }
@@ -93,7 +93,7 @@ pub spec fn Coordinator.may_step(
       and next.votes.ballots == @votes.ballots.with_item_at(id, vote))
   is_careful = match (@proposal, next.proposal) {
     (none, none) => true
-    (none, some(first)) => next.promises.size() >= config.majority()
+    (none, some(first)) => next.promises.size() >= config.quorums.recovery
       and is_covered(next.promises, first, config.conflicts)
     (some(before), some(after)) => before.commands.is_prefix_of(after.commands)
     (some(_), none) => false
@@ -138,7 +138,7 @@ pub spec fn Cause.is_shown_by(self, votes: Tally, round: Int, config: Config) ->
       and mine.round == round
       and disagree_on(clash, mine, theirs, config.conflicts)
     :timeout(command) =>
-      round >= 0 and holders(votes.histories(round), command) < config.fast_quorum()
+      round >= 0 and holders(votes.histories(round), command) < config.quorums.fast
     :start | :recovered => true
   }
 }
@@ -200,12 +200,12 @@ pub fn Coordinator.receive(edit self, message: Message, config: Config) -> Messa
     safe_history(@promises, config).commands.is_prefix_of(first.commands)
   }
 
-  // It keeps each promise until it has a majority's, and then asks for a history at once.
+  // It keeps each promise until it has a recovery quorum's, and then asks for a history at once.
   claim if message is :promise(acceptor, round, _)
       and round == old @round
       and (old @proposal) is none {
     @promises.ballots.get(acceptor) is some(some(_))
-      and (result is some(:accept(_))) == (2 * @promises.size() > config.acceptor_count)
+      and (result is some(:accept(_))) == (@promises.size() >= config.quorums.recovery)
   }
 
   match message {
@@ -234,7 +234,7 @@ fn Coordinator.on_promise(
   if round != @round or @proposal is not none { return none }
   _ = @promises.record(acceptor, last_vote)
   @heard = @heard.join(last_vote.history)
-  if @promises.size() < config.majority() { return none }
+  if @promises.size() < config.quorums.recovery { return none }
 
   safe = safe_history(@promises, config)
   history = safe.join(@heard)
@@ -248,7 +248,7 @@ fn Coordinator.on_vote(edit self, acceptor: Size, vote: Ballot, config: Config) 
   @heard = @heard.join(vote.history)
   if is_fast(@round) {
     @begin_round(try find_collision(acceptor, vote, @votes, config), config)
-  } else if @votes.size() >= config.fast_quorum() {
+  } else if @votes.size() >= max(config.quorums.fast, config.quorums.recovery) {
     @begin_round(:recovered, config)
   } else {
     none
@@ -256,7 +256,7 @@ fn Coordinator.on_vote(edit self, acceptor: Size, vote: Ballot, config: Config) 
 }
 
 // Repeats its last request, which makes the acceptors repeat their answers. But if a fast round is
-// stuck, it starts a recovery round, whose quorum is smaller.
+// stuck, it starts a recovery round, whose quorum is usually smaller.
 pub fn Coordinator.on_timer(edit self, config: Config) -> Message {
   claim (old self).may_step(self, none, result, config)
   claim @round == old @round or @cause is :timeout(_)
@@ -270,7 +270,7 @@ pub fn Coordinator.on_timer(edit self, config: Config) -> Message {
     is_fast(old @round)
       and @cause is :timeout(command)
       and @knows_of(command)
-      and holders((old @votes).histories(old @round), command) < config.fast_quorum()
+      and holders((old @votes).histories(old @round), command) < config.quorums.fast
   }
 
   history = @proposal else return :prepare(@round)
@@ -285,7 +285,7 @@ pub fn Coordinator.on_timer(edit self, config: Config) -> Message {
 fn Coordinator.overdue_command(edit self, config: Config) -> Command? {
   histories = @votes.histories(@round)
   command = try @heard.commands.first_where(command => {
-    histories.count(history => history.has(command)) < config.fast_quorum()
+    histories.count(history => history.has(command)) < config.quorums.fast
   })
 
   timers = if @wait is some(wait) and wait.command == command { wait.timers + 1 } else { 1 }
@@ -326,8 +326,8 @@ fn find_collision(acceptor: Size, vote: Ballot, votes: Tally, config: Config) ->
   none
 }
 
-// Given the last votes of a majority, returns a history that extends all that any earlier round
-// has chosen, or may yet choose. Lamport calls such a history "proved safe".
+// Given the last votes of a recovery quorum, returns a history that extends all that any earlier
+// round has chosen, or may yet choose. Lamport calls such a history "proved safe".
 //
 // Only the latest round of those votes matters, since they extend what was chosen before it. If it
 // was a recovery round, they're compatible, and all are kept. If it was fast, they may not be, but

@@ -1,9 +1,8 @@
 import ./model { Model, ballot }
+import ./quorums { Quorums }
 
-// Commands 0 and 1 commute. A majority is three acceptors, and a fast quorum four.
-fn five_acceptors() -> Config {
-  Config { acceptor_count: 5, conflicts: Model { commuting: [(0, 1)] }.conflicts() }
-}
+// Commands 0 and 1 commute. A recovery quorum is three acceptors, and a fast quorum four.
+fn five_acceptors() -> Config { Model { commuting: [(0, 1)] }.config(5) }
 
 fn safe_after(last_votes: [Ballot]) -> List<Command> {
   var promises = Tally.new(five_acceptors())
@@ -89,5 +88,27 @@ test "the timer repeats the last request, and gives up on a stuck fast round" {
 
   for _ in 0..5 {
     expect coordinator.on_timer(config) == :accept(ballot(1, [0, 2]))
+  }
+}
+
+test "each round waits for a recovery quorum's promises, and a recovery for the larger quorum's votes" {
+  (fast, recovery, larger) = each((5, 3, 5), (4, 4, 4), (3, 5, 5), (4, 3, 4))
+  config = Config { ..five_acceptors(), quorums: Quorums { fast, recovery } }
+  var coordinator = Coordinator.new(config)
+  _ = coordinator.receive(:vote(0, ballot(0, [2, 3])), config)
+  expect coordinator.receive(:vote(1, ballot(0, [3, 2])), config) == :prepare(1)
+  for acceptor in 0..recovery {
+    reply = coordinator.receive(:promise(acceptor, 1, ballot(0, [2, 3])), config)
+    expect if acceptor + 1 < recovery { reply is none } else { reply == :accept(ballot(1, [2, 3])) }
+  }
+
+  for acceptor in 0..larger {
+    reply = coordinator.receive(:vote(acceptor, ballot(1, [2, 3])), config)
+    expect if acceptor + 1 < larger { reply is none } else { reply == :prepare(2) }
+  }
+
+  for acceptor in 0..recovery {
+    reply = coordinator.receive(:promise(acceptor, 2, ballot(1, [2, 3])), config)
+    expect if acceptor + 1 < recovery { reply is none } else { reply == :accept(ballot(2, [2, 3])) }
   }
 }

@@ -1,7 +1,7 @@
 import ./model { Few, Model, all_sequences, ballot, history_of }
 
 test "a fast quorum's common prefix is learned, however it's spelled" {
-  config = Config { acceptor_count: 4, conflicts: Model { commuting: [(0, 1)] }.conflicts() }
+  config = Model { commuting: [(0, 1)] }.config(4)
   var learner = Learner.new(config)
   expect learner.on_vote(0, ballot(0, [0, 1, 2]), config).is_empty()
   expect learner.on_vote(1, ballot(0, [1, 0, 3]), config).is_empty()
@@ -11,7 +11,7 @@ test "a fast quorum's common prefix is learned, however it's spelled" {
 }
 
 test "votes from different rounds don't make a quorum, and nor does one that's repeated" {
-  config = Config { acceptor_count: 3, conflicts: Model { commuting: [] }.conflicts() }
+  config = Model { commuting: [] }.config(3)
   var learner = Learner.new(config)
   expect learner.on_vote(0, ballot(0, [0]), config).is_empty()
   expect learner.on_vote(1, ballot(1, [0]), config).is_empty()
@@ -26,7 +26,7 @@ test "what's learned is the smallest extension of all that a quorum has in commo
   arrivals: List<(OneOfFour, Few)>,
   ending: List<Few>,
 ) {
-  config = Config { acceptor_count: 4, conflicts: model.conflicts() }
+  config = model.config(4)
   var learner = Learner.new(config), votes = List.filled(4, List<Few>())
   everywhere = ending.flat_map(command => List.filled_by(4, at => (OneOfFour(at), command)))
   for (acceptor, command) in arrivals + everywhere {

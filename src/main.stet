@@ -5,6 +5,7 @@ import cli
 import io
 import system
 import ./problem { Problem }
+import ./quorums { Quorums }
 import ./report
 import ./simulation { AtLeastOne, Percent, Settings }
 
@@ -30,6 +31,7 @@ Options is cli.Cli { file as "FILE", quiet as "-q --quiet" }
 fn Options.settings(self) -> Settings {
   Settings {
     acceptors: @acceptors,
+    quorums: Quorums.usual(@acceptors),
     learners: @learners,
     seed: @seed,
     delay: @delay,

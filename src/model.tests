@@ -1,7 +1,8 @@
 // A slow model of histories for tests, taken from the spec's words: two sequences are the same
 // history if swaps of commuting neighbors turn one into the other.
-import ./ballots { Ballot, Round }
+import ./ballots { Ballot, Config, Round }
 import ./history { Command, Conflicts, History }
+import ./quorums { AcceptorCount, Quorums }
 
 pub const command_count = 4
 
@@ -70,6 +71,10 @@ pub fn Model.conflicts(self) -> Conflicts {
   var conflicts = Conflicts.new()
   for (a, b) in @commuting { conflicts.let_commute(a, b) }
   conflicts
+}
+
+pub fn Model.config(self, acceptor_count: AcceptorCount) -> Config {
+  Config { acceptor_count, quorums: Quorums.usual(acceptor_count), conflicts: @conflicts() }
 }
 
 pub fn history_of(commands: [Few]) -> History {

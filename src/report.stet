@@ -12,7 +12,7 @@ import ./working { Meet }
 pub fn tell_story<E>(run: Run, names: [Text], draws_steps: Bool, print: fn(Str) fails E) {
   config = run.cluster.config
   print("Of {config.acceptor_count.with_noun("acceptor", "acceptors")}, a fast round needs ")
-  print("{config.fast_quorum()} and a recovery round needs {config.majority()}.\n\ntick\n")
+  print("{config.quorums.fast} and a recovery round needs {config.quorums.recovery}.\n\ntick\n")
   for entry in run.story {
     print("{"{entry.tick}".pad_start(4)}  {describe(entry.event, names)}\n")
     if entry.held is some(held) {
@@ -104,7 +104,7 @@ fn show_working(event: Event, held: Tally, config: Config, names: [Text]) -> Lis
     :began(round, :timeout(command)) => {
       voters = working.voters_for(held, command, round - 1).map(acceptor => "A{acceptor + 1}")
       listed = if voters.is_empty() { Text("none") } else { voters.join(" ") }
-      ["votes for {names[command]}: {listed}, and it needs {config.fast_quorum()}"]
+      ["votes for {names[command]}: {listed}, and it needs {config.quorums.fast}"]
     }
     :ordered(request) => show_request(request.history, held, config, names)
     :proposed(_) | :accepted(_, _) | :began(_, :start | :recovered) => []

@@ -4,8 +4,9 @@ import random
 import ./ballots { Ballot, Config, Round, Tally }
 import ./cluster { Cluster, MessageId, keeping_loses_nothing, only_grow }
 import ./coordinator { Cause, is_orderly, safe_history }
-import ./history { Command, History }
+import ./history { Command, Conflicts, History }
 import ./problem { Problem }
+import ./quorums { Quorums }
 
 pub type AtLeastOne = u16 where it >= 1, "has to be at least 1"
 
@@ -13,6 +14,7 @@ pub type Percent = Int where 0 <= it <= 100
 
 pub data Settings {
   acceptors: AtLeastOne,
+  quorums: Quorums,
   learners: AtLeastOne,
   seed: Int,
   delay: AtLeastOne,  // A message takes from 1 to this many ticks.
@@ -21,6 +23,10 @@ pub data Settings {
   down: u16,  // This many of the last acceptors never answer.
   retries: u16,  // It gives up after this many retries in a row that teach no learner anything.
   explains: Bool = false,  // Whether the story keeps what each node acted on.
+} where quorums.are_safe_for(acceptors)
+
+fn Settings.config(self, take conflicts: Conflicts) -> Config {
+  Config { acceptor_count: @acceptors, quorums: @quorums, conflicts }
 }
 
 pub type Event =
@@ -46,7 +52,7 @@ pub spec fn Entry.is_founded(self, cluster: Cluster) -> Bool {
     :began(round, cause) =>
       cluster.world().has_votes(held) and cause.is_shown_by(held, round - 1, config)
     :ordered(request) => cluster.world().has_promises(request.round, held)
-      and held.size() >= config.majority()
+      and held.size() >= config.quorums.recovery
       and is_orderly(held, held.latest_round(), config.conflicts)
       and if safe_history(held, config) returns kept {
         kept.commands.is_prefix_of(request.history.commands)
@@ -122,8 +128,9 @@ spec fn Simulation.proposes(self, command: Command) -> Bool {
 
 // Proposes each command in turn, and runs until the network falls quiet.
 pub fn run(problem: Problem, settings: Settings) -> Run {
-  // The cluster's claims are about the user's own conflicts, and all the learners.
+  // The cluster's claims are about the user's own conflicts and sizes, and all the learners.
   claim identical(result.cluster.config.conflicts, problem.conflicts)
+  claim result.cluster.config.quorums == settings.quorums
   claim result.cluster.learners.size == settings.learners
 
   // Only the commands that the user listed are learned.
@@ -134,10 +141,9 @@ pub fn run(problem: Problem, settings: Settings) -> Run {
   // The working starts from true facts.
   claim every entry in result.story { entry.is_founded(result.cluster) }
 
-  config = Config { acceptor_count: settings.acceptors, conflicts: problem.conflicts }
   var simulation = Simulation {
     settings,
-    cluster: Cluster.new(config, settings.learners),
+    cluster: Cluster.new(settings.config(problem.conflicts), settings.learners),
     rng: random.new(settings.seed),
   }
 

@@ -14,6 +14,7 @@ data Small { acceptors: Nodes, learners: Nodes, seed: Int, delay: Nodes, gap: Ti
 fn Small.settings(self) -> Settings {
   Settings {
     acceptors: @acceptors,
+    quorums: Quorums.usual(@acceptors),
     learners: @learners,
     seed: @seed,
     delay: @delay,
@@ -178,10 +179,9 @@ data Move { tick: Int, action: Action, sent: List<Message> }
 
 // Plays a run a step at a time.
 fn moves_of(given: Problem, settings: Settings) -> List<Move> {
-  config = Config { acceptor_count: settings.acceptors, conflicts: given.conflicts }
   var simulation = Simulation {
     settings,
-    cluster: Cluster.new(config, settings.learners),
+    cluster: Cluster.new(settings.config(given.conflicts), settings.learners),
     rng: random.new(settings.seed),
   }
 
@@ -231,7 +231,7 @@ fn Narrator.new(model: Model, settings: Settings) -> Narrator {
   votes: List<Ballot?> = List.filled_by(settings.acceptors, _ => none)
   Narrator {
     model,
-    config: Config { acceptor_count: settings.acceptors, conflicts: model.conflicts() },
+    config: settings.config(model.conflicts()),
     explains: settings.explains,
     learners: List.filled(settings.learners, Pupil { votes }),
     votes,
@@ -335,7 +335,7 @@ fn Narrator.reasons(edit self, message: Message) -> List<Reason> {
       @hear(vote.history.commands)
       keep_latest(edit @votes[acceptor], vote)
       if @round % 2 == 0 { return @collisions(acceptor) }
-      if @votes.count(held => held is not none) == @config.fast_quorum() {
+      if @votes.count(held => held is not none) == @config.quorums.fast {
         return [Reason { words: "has recovered" }]
       }
     }
@@ -348,7 +348,7 @@ fn Narrator.reasons(edit self, message: Message) -> List<Reason> {
 fn Narrator.timeouts(edit self) -> List<Reason> {
   if @round % 2 == 1 or @is_preparing() { return [] }
   oldest = @heard.first_where(command => {
-    @votes.count(held => held is some(vote) and vote.history.has(command)) < @config.fast_quorum()
+    @votes.count(held => held is some(vote) and vote.history.has(command)) < @config.quorums.fast
   }) else return []
 
   @waits.push(oldest)
@@ -360,7 +360,7 @@ fn Narrator.timeouts(edit self) -> List<Reason> {
     voters.map(voter => " A{voter.number}").join("")
   }
 
-  working = "votes for {names[oldest]}:{listed}, and it needs {@config.fast_quorum()}"
+  working = "votes for {names[oldest]}:{listed}, and it needs {@config.quorums.fast}"
   [Reason { words: "has waited too long for {names[oldest]}", working: [working] }]
 }
 
@@ -691,7 +691,15 @@ expect Set.of(delays_without_loss(Model { commuting: [] }, usual)) == Set.of([1,
 
 // How many of 2,000 nodes a proposal reaches.
 fn reach(loss: Percent) -> Int {
-  settings = Settings { ..usual.settings(), acceptors: 1999, down: 1999, retries: 0, loss }
+  settings = Settings {
+    ..usual.settings(),
+    acceptors: 1999,
+    quorums: Quorums.usual(1999),
+    down: 1999,
+    retries: 0,
+    loss,
+  }
+
   moves_of(problem.parse("commands: a"), settings).count(move => move.action is :deliver(_, _))
 }
 

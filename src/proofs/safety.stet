@@ -188,10 +188,11 @@ proof fn growing_is_compatible(config: Config) {
   }
 }
 
-// The heart of recovery: what the coordinator picks from a majority's promises is safe.
+// The heart of recovery: what the coordinator picks from a recovery quorum's promises is safe.
 pub proof fn World.covering_is_safe(self, round: Round, promises: Tally, history: History) {
   require @is_consistent(), @has_promises(round, promises)
-  require promises.size() >= @config.majority(), is_covered(promises, history, @config.conflicts)
+  require promises.size() >= @config.quorums.recovery,
+    is_covered(promises, history, @config.conflicts)
   claim every past: Ballot {
     every command: Command {
       if past.round < round and @is_choosable(past, command) {
@@ -212,7 +213,8 @@ proof fn World.choosable_is_covered(
   command: Command,
 ) {
   require @is_consistent(), @has_promises(round, promises)
-  require promises.size() >= @config.majority(), is_covered(promises, history, @config.conflicts)
+  require promises.size() >= @config.quorums.recovery,
+    is_covered(promises, history, @config.conflicts)
   require past.round < round, @is_choosable(past, command)
   claim past.history.agrees_on(history, command, @config.conflicts)
 
