@@ -5,7 +5,7 @@ import cli
 import io
 import system
 import ./problem { Problem }
-import ./quorums { Quorums }
+import ./quorums { BadSize, Quorums }
 import ./report
 import ./simulation { AtLeastOne, Percent, Settings }
 
@@ -15,6 +15,8 @@ data Options {
   file: cli.File?,
   acceptors: AtLeastOne = 5,  // the number of acceptors
   learners: AtLeastOne = 2,   // the number of learners
+  fast: Int?,                 // the size of a fast round's quorum (about three quarters by default)
+  recovery: Int?,             // the size of a recovery round's quorum (a majority by default)
   seed: Int = 1,              // decides all that's random
   delay: AtLeastOne = 5,      // a message takes from 1 to this many ticks
   gap: u16 = 2,               // the ticks between one command and the next
@@ -31,7 +33,7 @@ Options is cli.Cli { file as "FILE", quiet as "-q --quiet" }
 fn Options.settings(self) -> Settings {
   Settings {
     acceptors: @acceptors,
-    quorums: Quorums.usual(@acceptors),
+    quorums: Quorums.choose(@acceptors, @fast, @recovery),
     learners: @learners,
     seed: @seed,
     delay: @delay,
@@ -40,6 +42,16 @@ fn Options.settings(self) -> Settings {
     down: @down,
     retries: @retries,
     explains: @explain and not @quiet,
+  }
+}
+
+fn describe(bad: BadSize, acceptor_count: Int) -> LogLine {
+  match bad {
+    :fast_out_of_range => "--fast has to be from 1 to {acceptor_count}, the number of acceptors"
+    :recovery_out_of_range =>
+      "--recovery has to be from 1 to {acceptor_count}, the number of acceptors"
+    :recovery_too_small(smallest) => "--recovery has to be at least {smallest} of {acceptor_count}, or two recovery quorums might share no acceptor"
+    :fast_too_small(smallest, recovery) => "--fast has to be at least {smallest} of {acceptor_count} when --recovery is {recovery}, or two fast quorums and a recovery quorum might share no acceptor"
   }
 }
 
@@ -59,11 +71,15 @@ fn report_error(exit_code: u8, message: Str) -> u8 {
 
 fn main() -> u8 {
   options = cli.read<Options>("gpaxos") catch e { return cli.report(e) }
+  settings = options.settings() catch bad {
+    return cli.report(cli.invalid("gpaxos", describe(bad, options.acceptors)))
+  }
+
   given = read_problem(options.file, options.acceptors) catch e {
     return report_error(2, e.message)
   }
 
-  run = simulation.run(given, options.settings())
+  run = simulation.run(given, settings)
   io.with_stdout(add => {
     if not options.quiet {
       report.tell_story(run, given.names, options.steps, text => add(text))

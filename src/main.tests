@@ -935,3 +935,70 @@ test "--explain adds nothing to --quiet" with scenarios {
     expect run_command(command, input: early_interest) == CommandResult { stdout: output }
   })
 }
+
+test "the help has --fast and --recovery" with scenarios {
+  with_tool(() => {
+    help = run_command("--help").stdout
+    expect help.contains("--fast N") and help.contains("--recovery N")
+  })
+}
+
+fn heading_of(options: Str) -> Text { run_command("bank {options}").stdout.lines()[0] }
+
+test "the first line has the sizes in use" with scenarios {
+  with_tool(() => {
+    expect heading_of("--acceptors 9 --fast 5 --recovery 9")
+      == "Of 9 acceptors, a fast round needs 5 and a recovery round needs 9."
+    expect heading_of("--acceptors 9 --recovery 9 --down 4 --retries 3")
+      == "Of 9 acceptors, a fast round needs 7 and a recovery round needs 9."
+    expect heading_of("--acceptors 9 --fast 9")
+      == "Of 9 acceptors, a fast round needs 9 and a recovery round needs 5."
+  })
+}
+
+test "a size that's out of range is refused" with scenarios {
+  with_tool(() => {
+    expect run_command("--fast 6", input: "commands: a\n")
+      == refusal("--fast has to be from 1 to 5, the number of acceptors (see --help)")
+    expect run_command("--acceptors 3 --recovery 4", input: "commands: a\n")
+      == refusal("--recovery has to be from 1 to 3, the number of acceptors (see --help)")
+    for option in ["--fast", "--recovery"] {
+      for size in [0, -1, 70_000] {
+        expect run_command("bank {option} {size}")
+          == refusal("{option} has to be from 1 to 5, the number of acceptors (see --help)")
+      }
+    }
+  })
+}
+
+test "sizes that could let learners disagree are refused, before the input is read" with scenarios {
+  with_tool(() => {
+    expect run_command("missing --acceptors 4 --fast 4 --recovery 2") == refusal(
+      "--recovery has to be at least 3 of 4, or two recovery quorums might share no acceptor (see --help)"
+    )
+
+    reason = "or two fast quorums and a recovery quorum might share no acceptor (see --help)"
+    expect run_command("bank --fast 3")
+      == refusal("--fast has to be at least 4 of 5 when --recovery is 3, {reason}")
+    expect run_command("bank --fast 3 --recovery 4 --quiet")
+      == refusal("--fast has to be at least 4 of 5 when --recovery is 4, {reason}")
+  })
+}
+
+test "giving the usual sizes changes nothing" (
+  acceptors: Handful,
+  retries: Handful,
+  loss: Percent,
+  seed: u32,
+) with scenarios {
+  with_tool(() => {
+    command =
+      "bank --explain --acceptors {acceptors} --retries {retries} --loss {loss} --seed {seed}"
+    fast = "--fast {[1, 2, 3, 3, 4, 5][acceptors - 1]}"
+    recovery = "--recovery {[1, 2, 2, 3, 3, 4][acceptors - 1]}"
+    plain = run_command(command)
+    for sizes in [fast, recovery, "{fast} {recovery}"] {
+      expect run_command("{command} {sizes}") == plain
+    }
+  })
+}

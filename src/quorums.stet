@@ -24,6 +24,42 @@ pub fn Quorums.usual(acceptor_count: AcceptorCount) -> Quorums {
   Quorums { fast: smallest_fast(acceptor_count, recovery), recovery }
 }
 
+pub type BadSize =
+  | fast_out_of_range
+  | recovery_out_of_range
+  | recovery_too_small(smallest: Size)
+  | fast_too_small(smallest: Size, recovery: Size)
+
+// A size that's left out is the usual one, whatever the other is.
+pub fn Quorums.choose(acceptor_count: AcceptorCount, fast: Int?, recovery: Int?) -> Quorums {
+  spec wanted_fast = fast else Quorums.usual(acceptor_count).fast
+  spec wanted_recovery = recovery else Quorums.usual(acceptor_count).recovery
+
+  // Sizes are only refused if they're too large, or their quorums needn't overlap.
+  claim succeeds
+    == (wanted_fast <= acceptor_count
+      and wanted_recovery <= acceptor_count
+      and 2 * wanted_recovery > acceptor_count
+      and 2 * wanted_fast + wanted_recovery > 2 * acceptor_count)
+  claim if succeeds {
+    result.fast == wanted_fast and result.recovery == wanted_recovery
+  }
+
+  usual = Quorums.usual(acceptor_count)
+  fast_size = within_range(fast else usual.fast, acceptor_count) else fail BadSize.fast_out_of_range
+  recovery_size = within_range(recovery else usual.recovery, acceptor_count)
+    else fail BadSize.recovery_out_of_range
+
+  if recovery_size < usual.recovery { fail BadSize.recovery_too_small(usual.recovery) }
+  smallest = smallest_fast(acceptor_count, recovery_size)
+  if fast_size < smallest { fail BadSize.fast_too_small(smallest, recovery_size) }
+  Quorums { fast: fast_size, recovery: recovery_size }
+}
+
+fn within_range(size: Int, acceptor_count: AcceptorCount) -> Size? {
+  if 1 <= size <= acceptor_count { size } else { none }
+}
+
 fn majority(acceptor_count: AcceptorCount) -> Size {
   // It's the smallest size at which any two quorums share an acceptor.
   claim 2 * (result - 1) <= acceptor_count < 2 * result
