@@ -1002,3 +1002,273 @@ test "giving the usual sizes changes nothing" (
     }
   })
 }
+
+const three_against_two = "commands: a b\nA1: a b\nA2: a b\nA3: a b\nA4: b a\nA5: b a\n"
+
+test "with --fast 5, a learner needs every acceptor's vote" with scenarios {
+  with_tool(() => {
+    output = """
+      Of 5 acceptors, a fast round needs 5 and a recovery round needs 3.
+
+      tick
+         0  a client proposes a
+         0  a client proposes b
+         0    A1 accepts [b] in round 0
+         0    A1 accepts [b a] in round 0
+         0    A2 accepts [a] in round 0
+         0    A2 accepts [a b] in round 0
+         0    A3 accepts [a] in round 0
+         0    A3 accepts [a b] in round 0
+         0    A4 accepts [a] in round 0
+         0    A4 accepts [a b] in round 0
+         0    A5 accepts [a] in round 0
+         0    A5 accepts [a b] in round 0
+         1      L1 learns [a], a quorum's common prefix
+                  [a] = A1 [b a] ⊓ A2 [a b] ⊓ A3 [a b] ⊓ A4 [a b] ⊓ A5 [a] in round 0
+         1      L1 learns [a b], a quorum's common prefix
+                  [a b] = A1 [b a] ⊓ A2 [a b] ⊓ A3 [a b] ⊓ A4 [a b] ⊓ A5 [a b] in round 0
+
+      L1 learned [a b]
+
+        ●  a
+
+        ●  b
+
+      0 collisions, 0 timeouts.
+
+      """
+    command = "--fast 5 --learners 1 --delay 1 --explain"
+    expect run_command(
+      command,
+      input: "commands: a b\ncommute: a b\nA1: b a\nA2: a b\nA3: a b\nA4: a b\nA5: a b\n",
+    ) == CommandResult { stdout: output }
+  })
+}
+
+test "a timeout counts votes against --fast" with scenarios {
+  with_tool(() => {
+    output = """
+      Of 5 acceptors, a fast round needs 5 and a recovery round needs 3.
+
+      tick
+         0  a client proposes a
+         1    A1 accepts [a] in round 0
+         1    A2 accepts [a] in round 0
+         1    A3 accepts [a] in round 0
+         1    A4 accepts [a] in round 0
+         9  C has waited too long for a, and prepares recovery round 1
+                  votes for a: A1 A2 A3 A4, and it needs 5
+        11  C asks for [a] in recovery round 1
+                  A1 promised, with [a] from round 0
+                  A2 promised, with [a] from round 0
+                  A3 promised, with [a] from round 0
+                  C keeps [a], all that's common to at least 2 of the 3 from round 0
+                  [a] = A1 [a] ⊓ A2 [a] ⊓ A3 [a] in round 0
+        12    A1 accepts [a] in round 1
+        12    A2 accepts [a] in round 1
+        12    A3 accepts [a] in round 1
+        12    A4 accepts [a] in round 1
+        13      L1 learns [a], a quorum's common prefix
+                  [a] = A1 [a] ⊓ A2 [a] ⊓ A3 [a] in round 1
+
+      L1 learned [a]
+
+        ●  a
+
+      0 collisions, 1 timeout.
+
+      """
+    command = "--fast 5 --down 1 --learners 1 --delay 1 --explain"
+    expect run_command(command, input: "commands: a\n") == CommandResult { stdout: output }
+  })
+}
+
+test "a fast quorum may be the smaller, and a recovery then waits for its own" with scenarios {
+  with_tool(() => {
+    output = """
+      Of 5 acceptors, a fast round needs 3 and a recovery round needs 5.
+
+      tick
+         0  a client proposes a
+         0  a client proposes b
+         0    A1 accepts [a] in round 0
+         0    A1 accepts [a b] in round 0
+         0    A2 accepts [a] in round 0
+         0    A2 accepts [a b] in round 0
+         0    A3 accepts [a] in round 0
+         0    A3 accepts [a b] in round 0
+         0    A4 accepts [b] in round 0
+         0    A4 accepts [b a] in round 0
+         0    A5 accepts [b] in round 0
+         0    A5 accepts [b a] in round 0
+         1      L1 learns [a], a quorum's common prefix
+                  [a] = A1 [a b] ⊓ A2 [a b] ⊓ A3 [a] in round 0
+         1      L1 learns [a b], a quorum's common prefix
+                  [a b] = A1 [a b] ⊓ A2 [a b] ⊓ A3 [a b] in round 0
+         1  C sees a COLLISION (A4 puts b before a, A1 the reverse), and prepares recovery round 1
+                  [] = A1 [a b] ⊓ A4 [b] in round 0
+                  no join: A4 has b without a, and A1 has a before b
+         3  C asks for [a b] in recovery round 1
+                  A1 promised, with [a b] from round 0
+                  A2 promised, with [a b] from round 0
+                  A3 promised, with [a b] from round 0
+                  A4 promised, with [b a] from round 0
+                  A5 promised, with [b a] from round 0
+                  C keeps [a b], all that's common to at least 3 of the 5 from round 0
+                  [a b] = A1 [a b] ⊓ A2 [a b] ⊓ A3 [a b] in round 0
+         4    A1 accepts [a b] in round 1
+         4    A2 accepts [a b] in round 1
+         4    A3 accepts [a b] in round 1
+         4    A4 accepts [a b] in round 1
+         4    A5 accepts [a b] in round 1
+         5  C has recovered, and prepares fast round 2
+         7  C asks for [a b] in fast round 2
+                  A1 promised, with [a b] from round 1
+                  A2 promised, with [a b] from round 1
+                  A3 promised, with [a b] from round 1
+                  A4 promised, with [a b] from round 1
+                  A5 promised, with [a b] from round 1
+                  C keeps [a b], all that's common to at least 1 of the 5 from round 1
+                  [a b] = A1 [a b] ⊓ A2 [a b] ⊓ A3 [a b] ⊓ A4 [a b] ⊓ A5 [a b] in round 1
+         8    A1 accepts [a b] in round 2
+         8    A2 accepts [a b] in round 2
+         8    A3 accepts [a b] in round 2
+         8    A4 accepts [a b] in round 2
+         8    A5 accepts [a b] in round 2
+
+      L1 learned [a b]
+
+        ●  a
+        │
+        ●  b  after a
+
+      1 collision, 0 timeouts.
+
+      """
+    command = "--fast 3 --recovery 5 --learners 1 --delay 1 --explain"
+    expect run_command(command, input: three_against_two) == CommandResult { stdout: output }
+  })
+}
+
+test "with --recovery 4, C keeps what's common to 3 of its 4 promises" with scenarios {
+  with_tool(() => {
+    output = """
+      Of 5 acceptors, a fast round needs 4 and a recovery round needs 4.
+
+      tick
+         0  a client proposes a
+         0  a client proposes b
+         0    A1 accepts [a] in round 0
+         0    A1 accepts [a b] in round 0
+         0    A2 accepts [a] in round 0
+         0    A2 accepts [a b] in round 0
+         0    A3 accepts [a] in round 0
+         0    A3 accepts [a b] in round 0
+         0    A4 accepts [b] in round 0
+         0    A4 accepts [b a] in round 0
+         0    A5 accepts [b] in round 0
+         0    A5 accepts [b a] in round 0
+         1  C sees a COLLISION (A4 puts b before a, A1 the reverse), and prepares recovery round 1
+                  [] = A1 [a b] ⊓ A4 [b] in round 0
+                  no join: A4 has b without a, and A1 has a before b
+         3  C asks for [a b] in recovery round 1
+                  A1 promised, with [a b] from round 0
+                  A2 promised, with [a b] from round 0
+                  A3 promised, with [a b] from round 0
+                  A4 promised, with [b a] from round 0
+                  C keeps [a b], all that's common to at least 3 of the 4 from round 0
+                  [a b] = A1 [a b] ⊓ A2 [a b] ⊓ A3 [a b] in round 0
+         4    A1 accepts [a b] in round 1
+         4    A2 accepts [a b] in round 1
+         4    A3 accepts [a b] in round 1
+         4    A4 accepts [a b] in round 1
+         4    A5 accepts [a b] in round 1
+         5      L1 learns [a b], a quorum's common prefix
+                  [a b] = A1 [a b] ⊓ A2 [a b] ⊓ A3 [a b] ⊓ A4 [a b] in round 1
+         5  C has recovered, and prepares fast round 2
+         7  C asks for [a b] in fast round 2
+                  A1 promised, with [a b] from round 1
+                  A2 promised, with [a b] from round 1
+                  A3 promised, with [a b] from round 1
+                  A4 promised, with [a b] from round 1
+                  C keeps [a b], all that's common to at least 1 of the 4 from round 1
+                  [a b] = A1 [a b] ⊓ A2 [a b] ⊓ A3 [a b] ⊓ A4 [a b] in round 1
+         8    A1 accepts [a b] in round 2
+         8    A2 accepts [a b] in round 2
+         8    A3 accepts [a b] in round 2
+         8    A4 accepts [a b] in round 2
+         8    A5 accepts [a b] in round 2
+
+      L1 learned [a b]
+
+        ●  a
+        │
+        ●  b  after a
+
+      1 collision, 0 timeouts.
+
+      """
+    command = "--recovery 4 --learners 1 --delay 1 --explain"
+    expect run_command(command, input: three_against_two) == CommandResult { stdout: output }
+  })
+}
+
+test "a fast round can learn with too few up for a recovery round" with scenarios {
+  with_tool(() => {
+    output = """
+      Of 5 acceptors, a fast round needs 3 and a recovery round needs 5.
+
+      tick
+         0  a client proposes a
+         1    A1 accepts [a] in round 0
+         1    A2 accepts [a] in round 0
+         1    A3 accepts [a] in round 0
+         2  a client proposes b
+         2      L1 learns [a], a quorum's common prefix
+         3    A1 accepts [a b] in round 0
+         3    A2 accepts [a b] in round 0
+         3    A3 accepts [a b] in round 0
+         4      L1 learns [a b], a quorum's common prefix
+
+      L1 learned [a b]
+
+        ●  a
+        │
+        ●  b  after a
+
+      0 collisions, 0 timeouts.
+
+      """
+    command = "--fast 3 --recovery 5 --down 2 --learners 1 --delay 1"
+    expect run_command(command, input: "commands: a b\n") == CommandResult { stdout: output }
+  })
+}
+
+test "a run that's stuck with too few up for a recovery round gives up" with scenarios {
+  with_tool(() => {
+    output = """
+      Of 5 acceptors, a fast round needs 4 and a recovery round needs 5.
+
+      tick
+         0  a client proposes a
+         0  a client proposes b
+         0    A1 accepts [a] in round 0
+         0    A1 accepts [a b] in round 0
+         0    A2 accepts [a] in round 0
+         0    A2 accepts [a b] in round 0
+         0    A3 accepts [a] in round 0
+         0    A3 accepts [a b] in round 0
+         0    A4 accepts [b] in round 0
+         0    A4 accepts [b a] in round 0
+         1  C sees a COLLISION (A4 puts b before a, A1 the reverse), and prepares recovery round 1
+
+      L1 learned []
+
+      1 collision, 0 timeouts.
+
+      """
+    command = "--recovery 5 --down 1 --retries 3 --learners 1 --delay 1"
+    expect run_command(command, input: three_against_two)
+      == CommandResult { exit_code: 1, stdout: output, stderr: gave_up }
+  })
+}
