@@ -35,8 +35,13 @@ fn have_common_extension(histories: [History], model: Model) -> Bool {
 }
 
 // Checks the rules against the model after each step.
-fn run_at_random(model: Model, acceptor_count: SmallCluster, seed: Int) -> Cluster {
-  var cluster = Cluster.new(model.config(acceptor_count), 3)
+fn run_at_random(
+  model: Model,
+  acceptor_count: SmallCluster,
+  seed: Int,
+  sizes: u8? = none,
+) -> Cluster {
+  var cluster = Cluster.new(model.config(acceptor_count, sizes), 3)
   var chaos = Chaos { rng: random.new(seed) }
   for _ in 0..1500 {
     before = cluster.learners.map(learner => copy learner.learned)
@@ -68,8 +73,9 @@ test "whatever the network does, learners grow and agree, and collisions are rea
   model: Model,
   acceptor_count: SmallCluster,
   seed: Int,
+  sizes: u8?,
 ) {
-  _ = run_at_random(model, acceptor_count, seed)
+  _ = run_at_random(model, acceptor_count, seed, sizes)
 }
 
 test "those random runs get as far as learning after a recovery" {

@@ -73,8 +73,22 @@ pub fn Model.conflicts(self) -> Conflicts {
   conflicts
 }
 
-pub fn Model.config(self, acceptor_count: AcceptorCount) -> Config {
-  Config { acceptor_count, quorums: Quorums.usual(acceptor_count), conflicts: @conflicts() }
+pub fn Model.config(self, acceptor_count: AcceptorCount, pick: u8? = none) -> Config {
+  Config { acceptor_count, quorums: pick_quorums(acceptor_count, pick), conflicts: @conflicts() }
+}
+
+// One of all the pairs of sizes that a user may choose, or else the usual pair.
+pub fn pick_quorums(acceptor_count: AcceptorCount, pick: u8?) -> Quorums {
+  at = pick else return Quorums.usual(acceptor_count)
+  var allowed = List<Quorums>()
+  for fast in 1..=acceptor_count {
+    for recovery in 1..=acceptor_count {
+      chosen = Quorums.choose(acceptor_count, fast, recovery) catch _ { continue }
+      allowed.push(chosen)
+    }
+  }
+
+  allowed[at % allowed.size]
 }
 
 pub fn history_of(commands: [Few]) -> History {

@@ -1,5 +1,5 @@
 import ./messages { Message }
-import ./model { Few, Model, all_sequences, ballot, history_of }
+import ./model { Few, Model, all_sequences, ballot, history_of, pick_quorums }
 import ./problem
 import ./report
 
@@ -9,12 +9,19 @@ const names = ["a", "b", "c", "d"]
 type Nodes = u16 where 1 <= it <= 9
 type Ticks = u16 where 0 <= it <= 12
 
-data Small { acceptors: Nodes, learners: Nodes, seed: Int, delay: Nodes, gap: Ticks }
+data Small {
+  acceptors: Nodes,
+  learners: Nodes,
+  seed: Int,
+  delay: Nodes,
+  gap: Ticks,
+  sizes: u8? = none,
+}
 
 fn Small.settings(self) -> Settings {
   Settings {
     acceptors: @acceptors,
-    quorums: Quorums.usual(@acceptors),
+    quorums: pick_quorums(@acceptors, @sizes),
     learners: @learners,
     seed: @seed,
     delay: @delay,
@@ -45,15 +52,27 @@ test "every learner ends with every command, in the same history" (model: Model,
 
 type Loss = Int where 0 <= it <= 60
 
-test "all is learned despite lost messages, while most acceptors are up" (
+test "all is learned despite lost messages, while a recovery quorum is up" (
   model: Model,
   small: Small,
   loss: Loss,
   down: u16,
 ) {
-  minority = down % ((small.acceptors + 1) / 2)
-  settings = Settings { ..small.settings(), loss, down: minority }
+  spare = small.acceptors - small.settings().quorums.recovery
+  settings = Settings { ..small.settings(), loss, down: u16(down % (spare + 1)) }
   expect_all_learned_alike(run(problem_of(model), settings), model)
+}
+
+test "with each pair of sizes, exactly a recovery quorum is enough to learn all" {
+  model = Model { commuting: [(0, 1)] }
+  for acceptors in 1..=9 {
+    for sizes in 0..19 {  // Nine acceptors have the most pairs.
+      small = Small { ..usual, acceptors: Nodes(acceptors), sizes: u8(sizes), seed: sizes }
+      down = u16(acceptors - small.settings().quorums.recovery)
+      settings = Settings { ..small.settings(), loss: 30, down }
+      expect_all_learned_alike(run(problem_of(model), settings), model)
+    }
+  }
 }
 
 test "lost messages and silent acceptors never make commuting commands collide" (
@@ -212,7 +231,7 @@ data Reason { words: Text, working: List<Text> = [] }
 // node.
 type Narrator {
   model: Model,
-  config: Config,
+  quorums: Quorums,
   explains: Bool,
   learners: List<Pupil>,
   sent: List<Message> = [],
@@ -231,7 +250,7 @@ fn Narrator.new(model: Model, settings: Settings) -> Narrator {
   votes: List<Ballot?> = List.filled_by(settings.acceptors, _ => none)
   Narrator {
     model,
-    config: settings.config(model.conflicts()),
+    quorums: settings.quorums,
     explains: settings.explains,
     learners: List.filled(settings.learners, Pupil { votes }),
     votes,
@@ -265,7 +284,8 @@ fn Narrator.learns(edit self, at: Size, acceptor: Size, vote: Ballot) -> Wording
   edit pupil = @learners[at]
   keep_latest(edit pupil.votes[acceptor], vote)
   before = copy pupil.learned
-  var quorums = teaching_quorums(@model, pupil.votes, vote, @config.quorum(vote.round), before)
+  size = [@quorums.fast, @quorums.recovery][vote.round % 2]
+  var quorums = teaching_quorums(@model, pupil.votes, vote, size, before)
   prefixes = quorums.map(quorum => copy quorum.prefix)
   if prefixes.is_empty() { return [] }
   for command in vote.history.commands {
@@ -335,7 +355,8 @@ fn Narrator.reasons(edit self, message: Message) -> List<Reason> {
       @hear(vote.history.commands)
       keep_latest(edit @votes[acceptor], vote)
       if @round % 2 == 0 { return @collisions(acceptor) }
-      if @votes.count(held => held is not none) == @config.quorums.fast {
+      voters = @votes.count(held => held is not none)
+      if voters >= @quorums.fast and voters >= @quorums.recovery {
         return [Reason { words: "has recovered" }]
       }
     }
@@ -348,7 +369,7 @@ fn Narrator.reasons(edit self, message: Message) -> List<Reason> {
 fn Narrator.timeouts(edit self) -> List<Reason> {
   if @round % 2 == 1 or @is_preparing() { return [] }
   oldest = @heard.first_where(command => {
-    @votes.count(held => held is some(vote) and vote.history.has(command)) < @config.quorums.fast
+    @votes.count(held => held is some(vote) and vote.history.has(command)) < @quorums.fast
   }) else return []
 
   @waits.push(oldest)
@@ -360,7 +381,7 @@ fn Narrator.timeouts(edit self) -> List<Reason> {
     voters.map(voter => " A{voter.number}").join("")
   }
 
-  working = "votes for {names[oldest]}:{listed}, and it needs {@config.quorums.fast}"
+  working = "votes for {names[oldest]}:{listed}, and it needs {@quorums.fast}"
   [Reason { words: "has waited too long for {names[oldest]}", working: [working] }]
 }
 
@@ -454,6 +475,11 @@ fn Narrator.watch(edit self, move: Move) -> List<Wordings> {
     }
     :deliver(id, :coordinator) => {
       reasons = @reasons(@sent[id])
+      if @is_preparing() {
+        asks = move.sent is [:accept(_)]
+        expect asks == (@promises.count(held => held is not none) == @quorums.recovery)
+      }
+
       lines.push(@ends_round(reasons))
     }
     :retry if not move.sent.is_empty() => {
@@ -479,7 +505,10 @@ fn check_story(model: Model, settings: Settings) -> List<Text> {
   var expected = List<Wordings>(), story = ""
   for move in moves_of(given, settings) { expected.append(narrator.watch(move)) }
   report.tell_story(run(given, settings), given.names, false, text => story.add(text))
-  (_, some(told)) = story.cut_text("\ntick\n") else panic("the story has no heading")
+  (heading, some(told)) = story.cut_text("\ntick\n") else panic("the story has no heading")
+  Quorums { fast, recovery } = settings.quorums
+  expect heading.ends_with(", a fast round needs {fast} and a recovery round needs {recovery}.\n")
+
   var lines = List<Text>()
   for line in told.trim_end().lines() {
     if line.starts_with(margin) { lines[lines.size - 1].add("\n{line}") } else { lines.push(line) }
@@ -599,6 +628,30 @@ test "such runs reach every form of the working" {
     "1 of the 3 from round 1",
   ] {
     expect lines.any(line => line.contains(words) and line.contains("\n{margin}"))
+  }
+}
+
+test "such runs recover with either size as the larger, and learn in both kinds of round" {
+  (fast, recovery) = each((7, 4), (4, 7), (5, 6), (6, 5))
+  lines = List
+    .filled_by(20, seed => {
+      small = Small { ..usual, acceptors: 7, seed }
+      check_story(
+        Model { commuting: [(0, 1)] },
+        Settings {
+          ..small.settings(),
+          quorums: Quorums { fast, recovery },
+          gap: u16(3 * seed),  // Some commands collide, and some come after a recovery.
+          loss: 20,
+          explains: true,
+        },
+      )
+    })
+    .flat_map(each => each)
+
+  expect lines.any(line => line.contains("has recovered"))
+  for round in 0..=2 {
+    expect lines.any(line => line.contains(" learns ") and read_round(line) == round)
   }
 }
 
