@@ -139,7 +139,8 @@ pub spec fn Cause.is_shown_by(self, votes: Tally, round: Int, config: Config) ->
       and disagree_on(clash, mine, theirs, config.conflicts)
     :timeout(command) =>
       round >= 0 and holders(votes.histories(round), command) < config.quorums.fast
-    :start | :recovered => true
+    :recovered => votes.size() >= config.quorums.fast and votes.size() >= config.quorums.recovery
+    :start => true
   }
 }
 
@@ -174,6 +175,16 @@ pub fn Coordinator.receive(edit self, message: Message, config: Config) -> Messa
   }
 
   claim if @round != old @round { (@cause is :collision(_, _, _)) == is_fast(old @round) }
+
+  // A new vote doesn't leave a recovery round going once it has both sizes.
+  claim if not is_fast(@round) and @round == old @round and @votes != old @votes {
+    @votes.size() < config.quorums.fast or @votes.size() < config.quorums.recovery
+  }
+
+  // Nor does it end one any sooner.
+  claim if @round != old @round and @cause is :recovered {
+    @cause.is_shown_by(@ended_votes, old @round, config)
+  }
 
   // A collision names the vote's sender, another acceptor, and a conflict that they order
   // differently.
