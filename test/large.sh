@@ -33,3 +33,10 @@ test "$(sed '/C keeps/q' out | grep -c ' promised, with ')" -eq 501
 grep -A1 ' learns ' out | grep '⊓' | awk -F '⊓' '
   NF != (/[13579]$/ ? 501 : 750) { exit 1 }
   END { if (NR == 0) exit 1 }'
+
+# Chosen sizes are kept to just as exactly, here with the recovery quorum as the larger.
+"$PROGRAM" six --acceptors 1000 --fast 551 --recovery 900 --down 100 --gap 0 --explain > out
+test "$(sed '/C keeps/q' out | grep -c ' promised, with ')" -eq 900
+grep -A1 ' learns ' out | grep '⊓' | awk -F '⊓' '
+  NF != (/[13579]$/ ? 900 : 551) { exit 1 }
+  END { if (NR == 0) exit 1 }'
