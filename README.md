@@ -4,11 +4,12 @@ Simulated nodes use Generalized Paxos to agree on a growing history of commands.
 equal if they differ only by swapping commands that commute, so acceptors can receive those in any
 order at no cost. The program tells what each node does, and draws what each learner learned.
 
-    stet build                                       # writes tmp/main
-    tmp/main examples/collision.txt --acceptors 3    # a collision, and its recovery
-    tmp/main examples/breakfast.txt --steps          # a diagram at each step of learning
-    tmp/main examples/bank.txt --explain             # the working behind each step
-    tmp/main examples/bank.txt --loss 30 --down 2    # a bad network
+    stet build                                        # writes tmp/main
+    tmp/main examples/collision.txt --acceptors 3     # a collision, and its recovery
+    tmp/main examples/breakfast.txt --steps           # a diagram at each step of learning
+    tmp/main examples/bank.txt --explain              # the working behind each step
+    tmp/main examples/bank.txt --loss 30 --down 2     # a bad network
+    tmp/main examples/bank.txt --fast 3 --recovery 5  # other quorum sizes
     tmp/main --help
 
 The input is a file or standard input. Two commands conflict unless you say that they commute.
@@ -43,6 +44,21 @@ held then, which may be older than the latest `accepts` lines. ⊓ is the greate
                 [b] = A2 [b x a] ⊓ A3 [a b x] in round 0
                 C appends x
 
+`--fast N` and `--recovery N` set the size of each kind of round's quorum, and the story's first line
+shows the sizes in use. The recovery size is also how many promises C waits for, in either kind of
+round. Either may be the larger. One that's left out has its usual size, whatever the other is: the
+smallest majority for a recovery round, and about three quarters for a fast one. Each is from 1 to
+`--acceptors`, which counts those that are down too.
+
+Sizes are refused unless their quorums have to overlap, since learners could otherwise disagree:
+
+- Any two recovery quorums must share an acceptor, so 2 × recovery > acceptors.
+- Any two fast quorums and a recovery quorum must share one, so 2 × fast + recovery > 2 × acceptors.
+
+So five acceptors allow `--recovery` 3, 4 or 5 with `--fast` 4 or 5, and `--recovery 5` with `--fast 3`.
+Every command is learned in the end if messages get through, and as many acceptors are up as a recovery
+round needs. With fewer, a run goes as far as it can, and gives up if it's stuck.
+
 The same options and `--seed` give the same run. The exit code is 0 if every learner learned every
 command, 1 if the run gave up, 2 for bad input and 3 if the output couldn't be written. A closed
 pipe ends it with 141.
@@ -56,17 +72,17 @@ in opposite orders. A command that's missing counts as coming later.
 - A **learner** takes the meet of each quorum's votes, and joins those to what it has learned. The
   story shows the ones that had something new, as in `L1 learns [a b] = [a] ⊔ [b]`.
 - If two votes have no join, that's a collision, and the **coordinator** starts a **recovery round**.
-  It asks a majority for their votes, keeps all that may have been chosen, and orders the rest itself.
-  Then a new fast round begins.
+  It asks a recovery quorum for their votes, keeps all that may have been chosen, and orders the rest
+  itself. Once the larger of the two sizes has voted in that round, a new fast round begins.
 
 In src/, history.stet has the order, and acceptor.stet, learner.stet and coordinator.stet have each
-node's rules. simulation.stet is the network, and working.stet finds the meets for `--explain`.
-proofs/safety.stet has the argument for agreement, and proofs/swaps.stet ties the proofs' definitions
-to swaps.
+node's rules. quorums.stet says which sizes may be used, simulation.stet is the network, and
+working.stet finds the meets for `--explain`. proofs/safety.stet has the argument for agreement, and
+proofs/swaps.stet ties the proofs' definitions to swaps.
 
 ## What's proved
-These hold for any number of nodes and commands, however messages are delayed, reordered, repeated
-or lost. They assume that no node lies or forgets.
+These hold for any number of nodes and commands, and any quorum sizes that are allowed, however
+messages are delayed, reordered, repeated or lost. They assume that no node lies or forgets.
 
 **Histories**
 - The proofs define a prefix by the order of conflicting pairs. That's exactly what swapping commuting
@@ -93,14 +109,21 @@ or lost. They assume that no node lies or forgets.
   received in that round from two acceptors are incompatible.
 - A fast round's only other ending is a timeout. That names a command which lacks a fast quorum in the
   votes that the coordinator holds.
+- A recovery round ends when, and only when, a vote gives the coordinator as many as the larger size.
 - An acceptor that's voting in a fast round votes for each command that it receives. It answers each
-  request that it hasn't gone past, and the coordinator asks for a history once a majority has promised.
+  request that it hasn't gone past, and the coordinator asks for a history once a recovery quorum has
+  promised.
 - An acceptor's first vote in a new fast round has every command that clients have got through to it.
-- Any two majorities share an acceptor, as do a majority and any two fast quorums. No smaller sizes would do.
+
+**Quorum sizes**
+- Sizes are allowed just if they're at most the number of acceptors, and meet the two inequalities above.
+  They're then used as given, and one that's left out is the usual one.
+- The usual recovery size is the smallest that meets its inequality, and the usual fast size is the
+  smallest that goes with it.
 
 **The working**
 - The votes and promises that are recorded for a step were really sent by those acceptors, and bear the
-  step out. The promises are a majority's, for the request's round.
+  step out. The promises are at least a recovery quorum's, for the request's round.
 - From such votes, each meet is exact, and lists its acceptors by increasing number. A learned prefix's
   names exactly a quorum. A timeout's list has just the acceptors whose votes have the command.
 - What C keeps is the join of the meets of every group of K of the promised votes from their latest
@@ -114,8 +137,10 @@ The proofs begin once the input has been read, and stop before anything is put i
 They say what a node does with a message, and not that one reaches it. If votes are lost, a run can learn
 every command and end without noticing a collision.
 
-- That a run ends, and that every command is learned, if most acceptors are up and retries get through.
-- Just when timeouts happen and recoveries end, and that a recovery orders every waiting command.
+- That a run ends, and that every command is learned, if a recovery quorum is up and retries get through.
+- Just when timeouts happen, and that a recovery orders every waiting command.
+- That sizes are only refused if some such quorums would share no acceptor, which is tried for up to eight
+  acceptors. Reading the two options, the refusals' messages and the story's first line are tested too.
 - The story. On runs of four commands, each line is compared with what a model works out from the
   messages alone, by trying every quorum and every swap.
 - The working, which that model checks too: that the right steps get it, that the ballots which are
