@@ -1,0 +1,35 @@
+# Reviews
+
+## 2027-01-08, at 94d72f5: no bug found
+
+### What I tried
+- 43,000 random runs, with up to 12 commands and 12 acceptors, allowed quorum sizes, loss of up to 70%,
+  acceptors down and `A1:` lines. A separate checker read the output. It checked each ⊓ and ⊔ equation, each
+  quorum's size, collisions, what C keeps, that learners grow and agree, and the diagrams' labels. All was
+  learned whenever a recovery quorum was up, and deleting the working gave the plain run.
+- 400 diagrams of up to 80 commands, some with very long names. Their strokes matched their labels.
+- Empty input, names that look like the syntax, emoji and right-to-left names, control characters, repeated
+  lines, sizes and counts at and past their limits, closed input and output, and the program piped into itself.
+- 1,000 commands, 10,000 acceptors and 65,535 learners. The first two were also tried with too few up.
+
+### For the owner to decide
+These follow NOTES.md or README.md, or are only about speed or wording, so I don't count them as bugs.
+
+1. **A `#` inside a word drops the rest of the line, without warning.** `commands: pay#1 pay#2 ship` runs
+   with the one command `pay`, and exits with 0. NOTES.md says that names have no `#`, but README.md and the
+   help don't. Should such a word be refused, or be a name?
+2. **With `--loss`, incompatible votes can end as "0 collisions".** Give `commands: a b`, with `A1: a b` and the
+   same for A2 to A4, and `A5: b a`. With `--loss 10 --learners 1 --seed 10`, the story shows A5 accepting
+   `[b a]`, and no recovery follows. Lost messages aren't shown, so a seminar can't see why, and SPEC.md says
+   that incompatible histories trigger a recovery. What's learned is right.
+3. **Giving up always points to `--retries`, even when no number of them would help.** `commands: a b` with
+   `--fast 5 --recovery 5 --down 1` says "gave up before every command was learned (see --retries)". Nothing
+   says that the round needed five acceptors and had four.
+4. **Sizes whose quorums needn't overlap are refused,** so `--fast 3` alone exits with 2, and a seminar can't
+   watch it go wrong. That's the open question in NOTES.md.
+5. **Names that look alike can be different commands.** `café` typed with a combining accent and with `é`
+   gives a diagram with the row `café  after café`. So does a name with a zero-width space after it.
+6. **README.md's times are low for some runs.** With `--quiet`, four conflicting commands on 10,000 acceptors
+   took 129 s, where it says about 40. 1,000 commands took 5 s if all conflict, but 13 s if all commute. A stuck
+   run is slower than it suggests: four commands with `--acceptors 3000 --recovery 3000 --down 1` took 38 s to
+   give up.
