@@ -82,15 +82,23 @@ proofs/swaps.stet ties the proofs' definitions to swaps.
 
 ## What's proved
 These hold for any number of nodes and commands, and any quorum sizes that are allowed, however
-messages are delayed, reordered, repeated or lost. They assume that no node lies or forgets.
+messages are delayed, reordered, repeated or lost. They assume that there's one coordinator (C in the
+story), and that no node lies or forgets.
+
+In each round after the first, the coordinator asks the acceptors for **promises** not to vote in earlier
+rounds. A promise carries the acceptor's last vote. The coordinator then sends a **request** to vote for a
+history.
+
+The quorums that learners learn from are proved large enough for them to agree. That each has exactly the
+size that you chose for its kind of round is only tested.
 
 **Histories**
-- The proofs define a prefix by the order of conflicting pairs. That's exactly what swapping commuting
-  neighbors and appending give, and two histories are equal just if swaps turn one into the other.
+- One history counts as a prefix of another exactly when appending commands and swapping commuting
+  neighbors can turn it into the other. Two count as equal exactly when swaps alone can.
 - The meet is the greatest common prefix. The join is the smallest common extension, if there is one.
-- Swapping two commuting neighbors gives a history that's compatible with just the same others.
-- For each command, a diagram is drawn from a list of those directly before it. That list is exact: it
-  has the commands that no swaps can move after it, and that have no command fixed in between.
+- Swapping two commuting neighbors never changes which histories a history collides with.
+- A diagram is drawn from an exact list of the commands directly before each command. One is directly
+  before another if no swaps can reverse the two, and no third command has to stay between them.
 
 **Learners**
 - A learner's history only ever grows, and has no command twice.
@@ -98,7 +106,7 @@ messages are delayed, reordered, repeated or lost. They assume that no node lies
 - Any two learners' histories have a common extension, and never put conflicting commands in
   opposite orders.
 - A learner keeps a vote that reaches it, unless it holds the same or a later one from that acceptor.
-  It has learned every history that a quorum of the votes that it holds from one round extend.
+- If it holds a quorum's votes from one round, it has learned their common prefix.
 - Each prefix that a learner reports is the greatest common prefix of a quorum of the votes that it
   holds from one round. What it then knows is exactly the join of those and of what it knew before.
 
@@ -107,28 +115,31 @@ messages are delayed, reordered, repeated or lost. They assume that no node lies
   that it names conflict, and the two acceptors that it names put them in opposite orders in that round.
 - In a fast round, the coordinator starts a recovery round as soon as the latest votes that it has
   received in that round from two acceptors are incompatible.
-- A fast round's only other ending is a timeout. That names a command which lacks a fast quorum in the
-  votes that the coordinator holds.
-- A recovery round ends when, and only when, a vote gives the coordinator as many as the larger size.
-- An acceptor that's voting in a fast round votes for each command that it receives. It answers each
-  request that it hasn't gone past, and the coordinator asks for a history once a recovery quorum has
-  promised.
-- An acceptor's first vote in a new fast round has every command that clients have got through to it.
+- The only other way for a fast round to end is a timeout. A timeout names a command that lacks a fast
+  quorum in the votes that the coordinator holds.
+- A recovery round ends exactly when the coordinator holds votes in it from as many acceptors as the
+  larger of the two quorum sizes.
+- The coordinator sends a round's first request as soon as it holds a recovery quorum's promises.
+- An acceptor answers each request with a vote, unless it has moved on to a later round. When asked for
+  a promise it gives one, unless it has moved on or has already voted in that round.
+- An acceptor that's voting in a fast round votes for each command that it receives. Its first vote in a
+  new fast round has every command that it has received from a client.
 
 **Quorum sizes**
-- Sizes are allowed just if they're at most the number of acceptors, and meet the two inequalities above.
-  They're then used as given, and one that's left out is the usual one.
+- Sizes are allowed exactly when they're at most the number of acceptors, and meet the two inequalities
+  above. The nodes are given those sizes unchanged, and one that's left out is the usual one.
 - The usual recovery size is the smallest that meets its inequality, and the usual fast size is the
   smallest that goes with it.
 
-**The working**
-- The votes and promises that are recorded for a step were really sent by those acceptors, and bear the
-  step out. The promises are at least a recovery quorum's, for the request's round.
-- From such votes, each meet is exact, and lists its acceptors by increasing number. A learned prefix's
-  names exactly a quorum. A timeout's list has just the acceptors whose votes have the command.
-- What C keeps is the join of the meets of every group of K of the promised votes from their latest
-  round. K is more than half of those if that round was fast, and otherwise 1. It's also exactly the
-  join of the meets that are found to explain it, and the round's first request begins with it.
+**The working that `--explain` shows**
+- The votes and promises that are recorded for a step were really sent by those acceptors, and justify
+  the step. A request's promises are for its own round, and come from at least a recovery quorum.
+- Each meet of those votes is exact, and lists its acceptors by increasing number. For a learned prefix,
+  those acceptors are one quorum. For a timeout, the list has just those whose votes have the command.
+- C looks only at the promised votes from the latest round among them. If that was a recovery round, it
+  keeps their join. If it was fast, it takes the meet of each majority of them, and keeps the join of those.
+- What C keeps is exactly the join of the meets that are found to explain it, and the round's first
+  request begins with it.
 - What C keeps for a round extends every common prefix that any learner learns from an earlier round,
   even afterwards.
 
