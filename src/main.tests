@@ -462,6 +462,15 @@ test "each mistake in a line is explained" with scenarios {
   })
 }
 
+test "a # that's joined to a word is refused" with scenarios {
+  with_tool(() => {
+    message = `"#" can't be part of a name, and a comment needs a space before it`
+    expect run_command("", input: "commands: pay#1 pay#2 ship\n") == refusal("line 1: {message}")
+    expect run_command("--quiet", input: "commands: a b c # fine\n\ncommute: a b#c\n")
+      == refusal("line 3: {message}")
+  })
+}
+
 test "a reader that goes away ends the tool with 141" with scenarios {
   with_tool(() => {
     process = start_command("bank")
