@@ -104,3 +104,44 @@ test "a name has to show something, but may have unseen characters, as emoji and
 test "any text is read or refused, without a panic" (heading: Bool, text: Text) {
   _ = parse(if heading { "commands: {text}" } else { text }) catch _ { return }
 }
+
+// All that a file says, or else why it's refused.
+fn reading_of(file: Str) -> Text {
+  problem = parse(file, 1) catch bad { return "line {bad.number}: {bad.mistake.message()}" }
+  "{problem.names}, {problem.arrivals}, {problem.conflicts.between(0, 1)}"
+}
+
+table Heading | text: Str {
+  no_heading  | ""
+  commands    | "commands:"
+  commute     | "commute:"
+  arrivals    | "A1:"
+}
+
+table Piece         | text: Str {
+  a                 | "a"
+  b                 | "b"
+  accent            | "à"  // It ends in the same byte as a no-break space.
+  comma             | ","
+  hash              | "#"
+  space             | " "
+  tab               | "\t"
+  no_break_space    | "\u{a0}"
+  ideographic_space | "\u{3000}"
+  zero_width_space  | "\u{200b}"
+}
+
+test "a comment only takes whole words, from the first that begins with #" (
+  heading: Heading,
+  pieces: List<Piece>,
+) {
+  line = heading.text + pieces.map(piece => piece.text).join("")
+  words = unicode.words(line)
+  kept = words[..words.find_where(word => word.starts_with("#")) else words.size]
+  expect reading_of("commands: a b\n{line}")
+    == if kept.any(word => word.has('#')) {
+      Text(`line 2: "#" can't be part of a name, and a comment needs a space before it`)
+    } else {
+      reading_of("commands: a b\n{kept.join(" ")}")
+    }
+}
