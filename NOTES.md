@@ -30,6 +30,7 @@
     With N acceptors, that's 2 × recovery > N and 2 × fast + recovery > 2 × N. All such sizes up to N
     are allowed, and any others are bad input.
 16. Giving the default sizes as options changes nothing in a run.
+17. No part of a word is ever dropped as a comment.
 
 ## Other rules
 - There is one coordinator, which never fails. Messages may be delayed, repeated or lost, and
@@ -42,6 +43,8 @@
   accent that's typed in two ways makes two names.
 - A name is any printable word without `#`, and case matters. Each command is listed once, above the
   lines that use it, and there may be several `commands:` lines. Commuting isn't transitive.
+- A line's first `#` is bad input directly after anything but a space, even in `commands:#` or after a
+  zero-width space. That's told ahead of any other mistake on the line.
 - A line, and any comment on it, ends at LF, CR, CR LF or any other of Unicode's line endings.
   Any kind of space separates names, including a no-break space. A zero-width space doesn't, and a
   name that has only such unseen characters is refused.

@@ -18,6 +18,9 @@ The input is a file or standard input. Two commands conflict unless you say that
     commute: ann bob              # Each two on the line commute.
     A3: open bob interest ann     # Optional: what acceptor 3 receives first.
 
+A comment begins at a `#` that's first on its line or follows any kind of space, and may hold anything.
+A `#` can't be part of a name, so `pay#1` is bad input.
+
 A history is drawn as its Hasse diagram. A line runs down to each command that comes directly after.
 
     ●    open

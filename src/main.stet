@@ -11,6 +11,7 @@ import ./simulation { AtLeastOne, Percent, Settings }
 
 // Simulates Generalized Paxos on the commands in FILE, or in standard input. It has lines such as
 // "commands: a b c" and "commute: a b".
+// A comment begins at a # that's first on its line or follows a space. A name can't have a #.
 data Options {
   file: cli.File?,
   acceptors: AtLeastOne = 5,  // the number of acceptors

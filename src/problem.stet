@@ -16,6 +16,7 @@ pub data BadLine { number: Int, mistake: Mistake }
 
 pub type Mistake =
   | unknown_heading
+  | hash_in_word
   | unprintable_name
   | repeated(Text)
   | not_listed(Text)
@@ -25,6 +26,7 @@ pub type Mistake =
 pub fn Mistake.message(self) -> Text {
   match self {
     :unknown_heading => "expected a line that starts with \"commands:\", \"commute:\" or \"A1:\""
+    :hash_in_word => "\"#\" can't be part of a name, and a comment needs a space before it"
     :unprintable_name => "a name has a character that can't be printed"
     :repeated(name) => "{name} is listed twice"
     :not_listed(name) => "{name} isn't in a \"commands:\" line above"
@@ -36,9 +38,7 @@ pub fn Mistake.message(self) -> Text {
 pub fn parse(text: Str, acceptor_count: Int = 0) -> Problem {
   var problem = Problem { names: [], conflicts: Conflicts.new(), arrivals: Map() }
   for index, line in unicode.split_where(text.replace("\r\n", "\n"), ends_line) {
-    (content, _) = line.cut('#')
-    if unicode.trim(content).is_empty() { continue }
-    problem.read_line(content, acceptor_count) catch mistake {
+    problem.read_line(line, acceptor_count) catch mistake {
       fail BadLine { number: index + 1, mistake }
     }
   }
@@ -49,8 +49,17 @@ pub fn parse(text: Str, acceptor_count: Int = 0) -> Problem {
 // If any of Unicode's line endings were left out, a comment would hide the line after it.
 fn ends_line(char: Char) -> Bool { char is '\n'..='\r' | '\u{85}' | '\u{2028}' | '\u{2029}' }
 
+// A comment begins at a # that's first on its line or follows a space.
+fn without_comment(line: Str) -> Str {
+  (content, some(_)) = line.cut('#') else return line
+  if content.char_list().last() is some(char) and not char.is_space() { fail Mistake.hash_in_word }
+  content
+}
+
 fn Problem.read_line(edit self, line: Str, acceptor_count: Int) {
-  (before, some(after)) = line.cut(':') else fail Mistake.unknown_heading
+  content = without_comment(line)
+  if unicode.trim(content).is_empty() { return }
+  (before, some(after)) = content.cut(':') else fail Mistake.unknown_heading
   (heading, names) = (unicode.trim(before), unicode.words(after))
   for name in names {
     if not is_printable(name) { fail Mistake.unprintable_name }
