@@ -471,6 +471,36 @@ test "a # that's joined to a word is refused" with scenarios {
   })
 }
 
+test "a name that begins or ends with a comma is refused" with scenarios {
+  with_tool(() => {
+    message = "begins or ends with a comma, but only spaces separate names"
+    expect run_command("", input: "commands: a, b, c\ncommute: a, b\n")
+      == refusal("line 1: a, {message}")
+    expect run_command("", input: "commands: a b\nA1: b ,a\n") == refusal("line 2: ,a {message}")
+    expect run_command("", input: "commands: (1, 2) (2, 3)") == refusal("line 1: (1, {message}")
+    expect run_command("", input: "commands: a , b\ncommute: a b#c")
+      == refusal("line 1: , {message}")
+  })
+}
+
+test "a name may have a comma inside it, and a comment may have anything" with scenarios {
+  with_tool(() => {
+    output = """
+      L1 learned [(1,2) x,y]
+
+        ●  (1,2)
+        │
+        ●  x,y    after (1,2)
+
+      0 collisions, 0 timeouts.
+
+      """
+    input = "#C#, F#\ncommands: (1,2) x,y\t# pay#1, pay#2\n"
+    expect run_command("--quiet --delay 1 --learners 1", input: input)
+      == CommandResult { stdout: output }
+  })
+}
+
 test "a reader that goes away ends the tool with 141" with scenarios {
   with_tool(() => {
     process = start_command("bank")
