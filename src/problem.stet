@@ -11,6 +11,8 @@ pub type Problem {
   pub readonly conflicts: Conflicts,
   pub readonly arrivals: Map<Size, List<Command>>,  // By acceptor, counting from 0.
 }
+  // No command's name begins or ends with a comma.
+  claim every name in @names { not name.starts_with(",") and not name.ends_with(",") }
 
 pub data BadLine { number: Int, mistake: Mistake }
 

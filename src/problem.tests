@@ -145,3 +145,19 @@ test "a comment only takes whole words, from the first that begins with #" (
       reading_of("commands: a b\n{kept.join(" ")}")
     }
 }
+
+test "on any kind of line, a name may have commas anywhere but at its ends" (commas: List<Bool>) {
+  if commas.is_empty() { return }
+  name = commas.map(is_comma => if is_comma { "," } else { "é" }).join("")
+  listing = "commands: a b {name}"
+  if not commas[0] and not commas[commas.size - 1] {
+    problem = parse("{listing}\ncommute: a {name}\nA1: {name}", 1)
+    expect problem.names == ["a", "b", name] and not problem.conflicts.between(0, 2)
+    expect problem.arrivals == Map.of_pairs([(0, [2])])
+    return
+  }
+
+  line = each("commands: c {name}", "commute: {name} a", "A1: a {name} b")
+  expect reading_of("commands: a b\n{line}")
+    == "line 2: {name} begins or ends with a comma, but only spaces separate names"
+}
