@@ -30,7 +30,7 @@
     With N acceptors, that's 2 × recovery > N and 2 × fast + recovery > 2 × N. All such sizes up to N
     are allowed, and any others are bad input.
 16. Giving the default sizes as options changes nothing in a run.
-17. No part of a word is ever dropped as a comment.
+17. No part of a word is ever dropped as a comment, and no command's name begins or ends with a comma.
 
 ## Other rules
 - There is one coordinator, which never fails. Messages may be delayed, repeated or lost, and
@@ -39,10 +39,12 @@
 - Nothing is sent again once all is learned. So with `--loss`, a run can end with incompatible votes
   that the coordinator never saw, or with a recovery unfinished.
 - Each learner's last history is always drawn, and `--steps` draws those on the way too.
-- Commas stay in names, since `(1,2)` is a fair name, so `commands: a, b` lists `a,` and `b`. An
-  accent that's typed in two ways makes two names.
-- A name is any printable word without `#`, and case matters. Each command is listed once, above the
-  lines that use it, and there may be several `commands:` lines. Commuting isn't transitive.
+- Only `,` counts as a comma, and not `，` or `、`. A line's first name that's unprintable, or begins or
+  ends with a comma, is told ahead of an unknown heading or acceptor, or a repeated or unlisted name.
+- An accent that's typed in two ways makes two names.
+- A name is any printable word with no `#`, and no comma at either end. Case matters. Each command is
+  listed once, above the lines that use it, and there may be several `commands:` lines. Commuting isn't
+  transitive.
 - A line's first `#` is bad input directly after anything but a space, even in `commands:#` or after a
   zero-width space. That's told ahead of any other mistake on the line.
 - A line, and any comment on it, ends at LF, CR, CR LF or any other of Unicode's line endings.

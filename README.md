@@ -21,6 +21,10 @@ The input is a file or standard input. Two commands conflict unless you say that
 A comment begins at a `#` that's first on its line or follows any kind of space, and may hold anything.
 A `#` can't be part of a name, so `pay#1` is bad input.
 
+Only spaces separate names. A name that begins or ends with a comma, or is just one, is bad input on any
+kind of line, so write `a b` and not `a, b`. A comma inside a name stays, as in `(1,2)`, so `a,b,c` is
+one name.
+
 A history is drawn as its Hasse diagram. A line runs down to each command that comes directly after.
 
     ●    open
@@ -95,6 +99,9 @@ history.
 The quorums that learners learn from are proved large enough for them to agree. That each has exactly the
 size that you chose for its kind of round is only tested.
 
+**Names**
+- No command's name begins or ends with a comma.
+
 **Histories**
 - One history counts as a prefix of another exactly when appending commands and swapping commuting
   neighbors can turn it into the other. Two count as equal exactly when swaps alone can.
@@ -147,9 +154,9 @@ size that you chose for its kind of round is only tested.
   even afterwards.
 
 ## What's only tested
-The proofs begin once the input has been read, and stop before anything is put into words or drawn.
-They say what a node does with a message, and not that one reaches it. If votes are lost, a run can learn
-every command and end without noticing a collision.
+Apart from the rule on commas, the proofs begin once the input has been read. They stop before anything is
+put into words or drawn. They say what a node does with a message, and not that one reaches it. If votes
+are lost, a run can learn every command and end without noticing a collision.
 
 - That a run ends, and that every command is learned, if a recovery quorum is up and retries get through.
 - Just when timeouts happen, and that a recovery orders every waiting command.
@@ -165,7 +172,9 @@ every command and end without noticing a collision.
   reader follows the strokes for every way that five commands can commute, and for random histories of
   up to 16.
 - That each learner's diagram, `--steps`, `--quiet`, the counts and the exit code agree with the story.
-- Reading the input, and the simulated network's delays, losses and retries.
+- Reading the input, including that a comment never takes part of a word, and that a comma inside a name
+  is allowed.
+- The simulated network's delays, losses and retries.
 
 Indexes and arithmetic are checked at run time where the compiler can't prove them safe, so it isn't
 proved that the program never panics.

@@ -12,6 +12,7 @@ import ./simulation { AtLeastOne, Percent, Settings }
 // Simulates Generalized Paxos on the commands in FILE, or in standard input. It has lines such as
 // "commands: a b c" and "commute: a b".
 // A comment begins at a # that's first on its line or follows a space. A name can't have a #.
+// Only spaces separate names, so a,b,c is one name. A name can't begin or end with a comma.
 data Options {
   file: cli.File?,
   acceptors: AtLeastOne = 5,  // the number of acceptors

@@ -501,6 +501,14 @@ test "a name may have a comma inside it, and a comment may have anything" with s
   })
 }
 
+test "the help gives the rules for comments and commas" with scenarios {
+  with_tool(() => {
+    help = run_command("--help").stdout
+    expect help.contains("a # that's first on its line or follows a space")
+    expect help.contains("can't begin or end with a comma") and help.contains("a,b,c is one name")
+  })
+}
+
 test "a reader that goes away ends the tool with 141" with scenarios {
   with_tool(() => {
     process = start_command("bank")

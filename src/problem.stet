@@ -20,6 +20,7 @@ pub type Mistake =
   | unknown_heading
   | hash_in_word
   | unprintable_name
+  | stray_comma(Text)
   | repeated(Text)
   | not_listed(Text)
   | too_few_to_commute
@@ -30,6 +31,7 @@ pub fn Mistake.message(self) -> Text {
     :unknown_heading => "expected a line that starts with \"commands:\", \"commute:\" or \"A1:\""
     :hash_in_word => "\"#\" can't be part of a name, and a comment needs a space before it"
     :unprintable_name => "a name has a character that can't be printed"
+    :stray_comma(name) => "{name} begins or ends with a comma, but only spaces separate names"
     :repeated(name) => "{name} is listed twice"
     :not_listed(name) => "{name} isn't in a \"commands:\" line above"
     :too_few_to_commute => "\"commute:\" needs at least two commands"
@@ -65,6 +67,7 @@ fn Problem.read_line(edit self, line: Str, acceptor_count: Int) {
   (heading, names) = (unicode.trim(before), unicode.words(after))
   for name in names {
     if not is_printable(name) { fail Mistake.unprintable_name }
+    if has_stray_comma(name) { fail Mistake.stray_comma(name) }
   }
 
   match heading {
@@ -80,7 +83,12 @@ fn is_printable(name: Str) -> Bool {
     and chars.any(char => not unicode.is_default_ignorable(char))
 }
 
+// A comma inside a name is fine, as in (1,2).
+fn has_stray_comma(name: Str) -> Bool { name.starts_with(",") or name.ends_with(",") }
+
 fn Problem.declare(edit self, name: Str) {
+  proved require not has_stray_comma(name)
+
   if @names.has(name) { fail Mistake.repeated(name) }
   @names.push(name)
 }
