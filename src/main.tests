@@ -226,7 +226,13 @@ test "a comment doesn't hide the lines after it, if they end in a carriage retur
   })
 }
 
-const gave_up = "gpaxos: gave up before every command was learned (see --retries)\n"
+const gave_up = "gpaxos: gave up before every command was learned"
+const out_of_retries = "{gave_up} (see --retries)\n"
+const all_lost = "{gave_up}: --loss 100 loses every message\n"
+
+fn too_few_up(needed: Int, up: Int) -> Text {
+  "{gave_up}: a recovery round needs {needed}, and --down leaves {up}\n"
+}
 
 test "a majority is enough to learn, and without one the run gives up with 1" with scenarios {
   with_tool(() => {
@@ -237,7 +243,7 @@ test "a majority is enough to learn, and without one the run gives up with 1" wi
     expect run_command("--down 3 -q --learners 1", input: "commands: a") == CommandResult {
       exit_code: 1,
       stdout: "L1 learned []\n\n0 collisions, 1 timeout.\n",
-      stderr: gave_up,
+      stderr: too_few_up(3, 2),
     }
 
     expect run_command("bank --loss 100").exit_code == 1
@@ -295,7 +301,7 @@ test "learners that end apart each get their own diagram, and the run ends with 
       """
     input = "commands: a b\ncommute: a b\n"
     expect run_command("-q --acceptors 3 --loss 20 --retries 0 --seed 5", input: input)
-      == CommandResult { exit_code: 1, stdout: outcome, stderr: gave_up }
+      == CommandResult { exit_code: 1, stdout: outcome, stderr: out_of_retries }
   })
 }
 
@@ -360,8 +366,10 @@ fn check_outcome(options: Str) -> List<Int> {
   sizes = learned.map(spelling => Int(spelling.words().count()))
   verdict = if sizes == [4, 4, 4] {
     CommandResult {}
+  } else if options.contains("--loss 100") {
+    CommandResult { exit_code: 1, stderr: all_lost }
   } else {
-    CommandResult { exit_code: 1, stderr: gave_up }
+    CommandResult { exit_code: 1, stderr: out_of_retries }
   }
 
   expect outcome == CommandResult { ..verdict, stdout: "{story}{ending}" }
@@ -1316,6 +1324,31 @@ test "a run that's stuck with too few up for a recovery round gives up" with sce
       """
     command = "--recovery 5 --down 1 --retries 3 --learners 1 --delay 1"
     expect run_command(command, input: three_against_two)
-      == CommandResult { exit_code: 1, stdout: output, stderr: gave_up }
+      == CommandResult { exit_code: 1, stdout: output, stderr: too_few_up(5, 4) }
+  })
+}
+
+test "giving up blames --down, if too few are up for a recovery round" with scenarios {
+  with_tool(() => {
+    command = "--fast 5 --recovery 5 --down 1 --quiet --delay 1 --learners 1"
+    expect run_command(command, input: "commands: a b\n") == CommandResult {
+      exit_code: 1,
+      stdout: "L1 learned []\n\n0 collisions, 1 timeout.\n",
+      stderr: too_few_up(5, 4),
+    }
+
+    expect run_command("bank --quiet --acceptors 2400 --down 1200 --loss 100 --retries 0").stderr
+      == "{gave_up}: a recovery round needs 1201, and --down leaves 1200\n"
+  })
+}
+
+test "giving up blames --loss 100, if the first fast round had enough up" with scenarios {
+  with_tool(() => {
+    command = "--fast 3 --recovery 5 --down 1 --loss 100 --quiet --learners 1"
+    expect run_command(command, input: "commands: a b\n") == CommandResult {
+      exit_code: 1,
+      stdout: "L1 learned []\n\n0 collisions, 0 timeouts.\n",
+      stderr: all_lost,
+    }
   })
 }
