@@ -1352,3 +1352,50 @@ test "giving up blames --loss 100, if the first fast round had enough up" with s
     }
   })
 }
+
+// Expects a run that gives up to say why, going by its options and its story. Returns its message.
+fn check_blame(acceptors: Int, sizes: Quorums, up: Int, network: Str) -> Text {
+  nodes = "--acceptors {acceptors} --fast {sizes.fast} --recovery {sizes.recovery}"
+  outcome = run_command("bank {nodes} --down {acceptors - up} {network}")
+  has_a_round = up >= sizes.recovery
+    or (up >= sizes.fast and not outcome.stdout.contains("prepares recovery round"))
+  expect (outcome.exit_code, outcome.stderr)
+    == if outcome.stdout.count("●") == 2 * 4 {
+      (0, "")
+    } else if not has_a_round {
+      (1, too_few_up(sizes.recovery, up))
+    } else if network.contains("--loss 100") {
+      (1, all_lost)
+    } else {
+      (1, out_of_retries)
+    }
+
+  outcome.stderr
+}
+
+test "a run only blames --retries if messages get through, and enough are up for its round"
+    with scenarios {
+  acceptors = each(1..=7)
+  with_tool(() => {
+    for fast in 1..=acceptors {
+      for recovery in 1..=acceptors {
+        sizes = Quorums.choose(acceptors, fast, recovery) catch _ { continue }
+        for up in 0..=acceptors {
+          for loss in [0, 40, 99, 100] {
+            for retries in [0, 5] {
+              _ = check_blame(acceptors, sizes, up, "--loss {loss} --retries {retries}")
+            }
+          }
+        }
+      }
+    }
+  })
+}
+
+test "with just a fast quorum up, the blame depends on whether C left round 0" with scenarios {
+  with_tool(() => {
+    sizes = Quorums { fast: 3, recovery: 5 }
+    expect check_blame(5, sizes, 3, "--loss 99 --retries 0") == out_of_retries
+    expect check_blame(5, sizes, 3, "--loss 40 --retries 5") == too_few_up(5, 3)
+  })
+}
