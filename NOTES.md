@@ -31,6 +31,8 @@
     are allowed, and any others are bad input.
 16. Giving the default sizes as options changes nothing in a run.
 17. No part of a word is ever dropped as a comment, and no command's name begins or ends with a comma.
+18. A run only points to `--retries` if messages can get through, and enough acceptors are up for a
+    recovery round, or for a first fast round that it never left.
 
 ## Other rules
 - There is one coordinator, which never fails. Messages may be delayed, repeated or lost, and

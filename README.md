@@ -66,6 +66,13 @@ So five acceptors allow `--recovery` 3, 4 or 5 with `--fast` 4 or 5, and `--reco
 Every command is learned in the end if messages get through, and as many acceptors are up as a recovery
 round needs. With fewer, a run goes as far as it can, and gives up if it's stuck.
 
+A run that gives up says the first of these that fits:
+
+- `a recovery round needs 5, and --down leaves 4`, if fewer acceptors are up than a recovery round needs,
+  and either one has been prepared or too few are up for a fast round as well.
+- `--loss 100 loses every message`.
+- `(see --retries)`.
+
 The same options and `--seed` give the same run. The exit code is 0 if every learner learned every
 command, 1 if the run gave up, 2 for bad input and 3 if the output couldn't be written. A closed
 pipe ends it with 141.
@@ -159,6 +166,8 @@ put into words or drawn. They say what a node does with a message, and not that 
 are lost, a run can learn every command and end without noticing a collision.
 
 - That a run ends, and that every command is learned, if a recovery quorum is up and retries get through.
+- What a run blames when it gives up, which is tried for all sizes and any number down, on up to seven
+  acceptors.
 - Just when timeouts happen, and that a recovery orders every waiting command.
 - That sizes are only refused if some such quorums would share no acceptor, which is tried for up to eight
   acceptors. Reading the two options, the refusals' messages and the story's first line are tested too.
