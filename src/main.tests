@@ -1011,6 +1011,23 @@ test "the first line has the sizes in use" with scenarios {
   })
 }
 
+test "the first line writes 1200 as it was typed" with scenarios {
+  with_tool(() => {
+    output = """
+      Of 1200 acceptors, a fast round needs 1100 and a recovery round needs 601.
+
+      tick
+
+      L1 learned []
+
+      0 collisions, 0 timeouts.
+
+      """
+    expect run_command("--acceptors 1200 --fast 1100 --learners 1", input: "")
+      == CommandResult { stdout: output }
+  })
+}
+
 test "a size that's out of range is refused" with scenarios {
   with_tool(() => {
     expect run_command("--fast 6", input: "commands: a\n")
