@@ -1028,6 +1028,16 @@ test "the first line writes 1200 as it was typed" with scenarios {
   })
 }
 
+test "the first line has all three numbers as they were typed" (acceptors: AtLeastOne)
+    with scenarios {
+  with_tool(() => {
+    story = run_command("--acceptors {acceptors} --fast {acceptors} --recovery {acceptors}").stdout
+    nodes = if acceptors == 1 { Text("1 acceptor") } else { "{acceptors} acceptors" }
+    expect story.lines()[0]
+      == "Of {nodes}, a fast round needs {acceptors} and a recovery round needs {acceptors}."
+  })
+}
+
 test "a size that's out of range is refused" with scenarios {
   with_tool(() => {
     expect run_command("--fast 6", input: "commands: a\n")
