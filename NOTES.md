@@ -77,6 +77,8 @@
   the learner now knows. Otherwise it's `learns AFTER = BEFORE ⊔ P ⊔ Q`, without BEFORE if that's
   empty, and then `joining a quorum's common prefix` or `joining 2 quorums' common prefixes`.
 - The counts of nodes, ticks and retries in options go up to 65,535.
+- The story's first line and the messages on giving up write numbers in plain digits, as they're typed.
+  The last line's counts have commas, as in `1,200 collisions`.
 - A diagram's rows are ordered by depth, and then as the commands were listed.
 
 ### The working that `--explain` adds

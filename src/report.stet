@@ -11,7 +11,8 @@ import ./working { Meet }
 // diagram at each step of learning if `draws_steps`.
 pub fn tell_story<E>(run: Run, names: [Text], draws_steps: Bool, print: fn(Str) fails E) {
   config = run.cluster.config
-  print("Of {config.acceptor_count.with_noun("acceptor", "acceptors")}, a fast round needs ")
+  noun = if config.acceptor_count == 1 { "acceptor" } else { "acceptors" }
+  print("Of {config.acceptor_count} {noun}, a fast round needs ")
   print("{config.quorums.fast} and a recovery round needs {config.quorums.recovery}.\n\ntick\n")
   for entry in run.story {
     print("{"{entry.tick}".pad_start(4)}  {describe(entry.event, names)}\n")
