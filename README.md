@@ -188,7 +188,21 @@ are lost, a run can learn every command and end without noticing a collision.
 Indexes and arithmetic are checked at run time where the compiler can't prove them safe, so it isn't
 proved that the program never panics.
 
-Time grows with about the cube of the number of commands: 1,000 take a few seconds with `--quiet`,
-and 2,500 up to a minute. It grows with the square of the number of acceptors: with four commands, 3,000
-take a few seconds, and 10,000 about 40. After `stet build`, slow/speed.sh times 1,000 commands.
-`--explain` adds little to those times, and six commands on 1,000 acceptors take a few seconds.
+## How long it takes
+Time grows with about the cube of the number of commands, and the square of the number of acceptors. These
+rough times are with `--quiet`. The lower one was measured, and the higher allows for a slower or busier
+machine.
+
+| Run | If all conflict | If all commute |
+|-|-|-|
+| 1,000 commands | 3 to 6 s | 6 to 13 s |
+| 2,500 commands | 30 to 70 s | 1.5 to 3 minutes |
+| Four commands on 3,000 acceptors | 5 to 10 s | 8 to 15 s |
+| Four commands on 10,000 acceptors | 1 to 2.5 minutes | 1 to 2.5 minutes |
+
+A run that's stuck takes longer, since it uses all its retries before it gives up. Four conflicting commands
+with `--acceptors 3000 --recovery 3000 --down 1` take 15 to 40 s. With 10,000 for both numbers, they take
+3.5 to 7 minutes and 800 MB. A lower `--retries` gives up sooner.
+
+The story and `--explain` add little to the times for 1,000 commands, and explaining six commands on 1,000
+acceptors takes a second or two. After `stet build`, slow/speed.sh times 1,000 commands.
