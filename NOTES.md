@@ -1,9 +1,7 @@
 # Notes
 
 ## Open questions about the spec
-- Which quorum sizes "can't be used"? The ticket for `--fast` and `--recovery` only gives 0 and more than
-  `--acceptors` as examples. Sizes whose quorums needn't overlap can break rules 2, 3 and 12, so they're
-  refused too (rule 15). That means that a seminar can't watch such sizes go wrong.
+None.
 
 ## Rules that must always hold
 1. A learner's history only ever grows: nothing is dropped, reordered or learned twice.
