@@ -9,30 +9,19 @@ fn with_tool(scene: fn()) {
   scenarios.run(main, autostart: false, files: [("bank", bank)], scene)
 }
 
+const transcripts = embed "end_to_end/transcripts/"
+
+// All that a run should print, where that's too long to have in its test.
+fn transcript(name: Str) -> Text {
+  (_, bytes) = transcripts.first_where(((file, _)) => file == "{name}.txt")
+    else panic("there's no such transcript")
+  bytes.utf8() else panic("the transcript isn't UTF-8")
+}
+
 test "the story of a run, and then its diagram" with scenarios {
   with_tool(() => {
-    story = """
-      Of 1 acceptor, a fast round needs 1 and a recovery round needs 1.
-
-      tick
-         0  a client proposes a
-         1    A1 accepts [a] in round 0
-         2  a client proposes b
-         2      L1 learns [a], a quorum's common prefix
-         3    A1 accepts [a b] in round 0
-         4      L1 learns [a b], a quorum's common prefix
-
-      L1 learned [a b]
-
-        ●  a
-        │
-        ●  b  after a
-
-      0 collisions, 0 timeouts.
-
-      """
     expect run_command("--acceptors 1 --learners 1 --delay 1", input: "commands: a b")
-      == CommandResult { stdout: story }
+      == CommandResult { stdout: transcript("one_acceptor") }
   })
 }
 
@@ -70,32 +59,9 @@ test "chosen orders collide only if they reorder conflicting commands" with scen
 
 test "a history that no quorum shares is told as a join of the quorums' prefixes" with scenarios {
   with_tool(() => {
-    story = """
-      Of 4 acceptors, a fast round needs 3 and a recovery round needs 3.
-
-      tick
-         0  a client proposes a
-         2  a client proposes b
-         4    A2 accepts [a] in round 0
-         4    A3 accepts [a] in round 0
-         4    A1 accepts [b] in round 0
-         5    A4 accepts [a] in round 0
-         5    A4 accepts [a b] in round 0
-         6    A3 accepts [a b] in round 0
-         7      L1 learns [a b] = [a] ⊔ [b], joining 2 quorums' common prefixes
-
-      L1 learned [a b]
-
-        ●  a
-
-        ●  b
-
-      0 collisions, 0 timeouts.
-
-      """
     input = "commands: a b\ncommute: a b\n"
     expect run_command("--acceptors 4 --learners 1 --loss 20 --seed 37", input: input)
-      == CommandResult { stdout: story }
+      == CommandResult { stdout: transcript("joined_prefixes") }
   })
 }
 
@@ -165,47 +131,9 @@ test "a prefix is told whole, with the commands that were known" with scenarios 
 
 test "--steps draws once for a vote that completes several quorums" with scenarios {
   with_tool(() => {
-    story = """
-      Of 4 acceptors, a fast round needs 3 and a recovery round needs 3.
-
-      tick
-         0  a client proposes a
-         1    A1 accepts [a] in round 0
-         1    A4 accepts [a] in round 0
-         2  a client proposes b
-         2    A2 accepts [a] in round 0
-         4  a client proposes c
-         4    A2 accepts [a b] in round 0
-         5    A4 accepts [a b] in round 0
-         5    A1 accepts [a c] in round 0
-         6    A1 accepts [a c b] in round 0
-         6    A3 accepts [c] in round 0
-         7    A4 accepts [a b c] in round 0
-         8    A2 accepts [a b c] in round 0
-        11      L1 learns [a b c] = [a b] ⊔ [c], joining 2 quorums' common prefixes
-
-                  ●  a
-
-                  ●  b
-
-                  ●  c
-
-        14    A3 accepts [c b] in round 0
-
-      L1 learned [a b c]
-
-        ●  a
-
-        ●  b
-
-        ●  c
-
-      0 collisions, 0 timeouts.
-
-      """
     input = "commands: a b c\ncommute: a b c\n"
     expect run_command("--acceptors 4 --learners 1 --loss 20 --seed 536 --steps", input: input)
-      == CommandResult { stdout: story }
+      == CommandResult { stdout: transcript("several_quorums_with_steps") }
   })
 }
 
@@ -531,176 +459,20 @@ test "the help has --explain" with scenarios {
 
 test "--explain shows what a recovery keeps as a join of meets" with scenarios {
   with_tool(() => {
-    output = """
-      Of 4 acceptors, a fast round needs 3 and a recovery round needs 3.
-
-      tick
-         0  a client proposes a
-         0  a client proposes b
-         0  a client proposes x
-         0    A1 accepts [a] in round 0
-         0    A1 accepts [a x] in round 0
-         0    A1 accepts [a x b] in round 0
-         0    A2 accepts [b] in round 0
-         0    A2 accepts [b x] in round 0
-         0    A2 accepts [b x a] in round 0
-         0    A3 accepts [a] in round 0
-         0    A3 accepts [a b] in round 0
-         0    A3 accepts [a b x] in round 0
-         0    A4 accepts [a] in round 0
-         0    A4 accepts [a b] in round 0
-         0    A4 accepts [a b x] in round 0
-         1  C sees a COLLISION (A2 puts b before x, A1 the reverse), and prepares recovery round 1
-                  [] = A1 [a x b] ⊓ A2 [b] in round 0
-                  no join: A2 has b without x, and A1 has x before b
-         1      L1 learns [a], a quorum's common prefix
-                  [a] = A1 [a x b] ⊓ A3 [a b x] ⊓ A4 [a] in round 0
-         1      L1 learns [a b] = [a] ⊔ [b], joining a quorum's common prefix
-                  [b] = A2 [b x a] ⊓ A3 [a b x] ⊓ A4 [a b] in round 0
-         3  C asks for [a b x] in recovery round 1
-                  A1 promised, with [a x b] from round 0
-                  A2 promised, with [b x a] from round 0
-                  A3 promised, with [a b x] from round 0
-                  C keeps [a b] = [a] ⊔ [b], all that's common to at least 2 of the 3 from round 0
-                  [a] = A1 [a x b] ⊓ A3 [a b x] in round 0
-                  [b] = A2 [b x a] ⊓ A3 [a b x] in round 0
-                  C appends x
-         4    A1 accepts [a b x] in round 1
-         4    A2 accepts [a b x] in round 1
-         4    A3 accepts [a b x] in round 1
-         4    A4 accepts [a b x] in round 1
-         5      L1 learns [a b x], a quorum's common prefix
-                  [a b x] = A1 [a b x] ⊓ A2 [a b x] ⊓ A3 [a b x] in round 1
-         5  C has recovered, and prepares fast round 2
-         7  C asks for [a b x] in fast round 2
-                  A1 promised, with [a b x] from round 1
-                  A2 promised, with [a b x] from round 1
-                  A3 promised, with [a b x] from round 1
-                  C keeps [a b x], all that's common to at least 1 of the 3 from round 1
-                  [a b x] = A1 [a b x] ⊓ A2 [a b x] ⊓ A3 [a b x] in round 1
-         8    A1 accepts [a b x] in round 2
-         8    A2 accepts [a b x] in round 2
-         8    A3 accepts [a b x] in round 2
-         8    A4 accepts [a b x] in round 2
-
-      L1 learned [a b x]
-
-        ●    a
-        │
-        │ ●  b
-        │ │
-        ●─╯  x  after a, b
-
-      1 collision, 0 timeouts.
-
-      """
     command = "--explain --acceptors 4 --learners 1 --delay 1"
     expect run_command(
       command,
       input: "commands: a b x\ncommute: a b\nA1: a x b\nA2: b x a\nA3: a b x\nA4: a b x\n",
-    ) == CommandResult { stdout: output }
+    ) == CommandResult { stdout: transcript("kept_join") }
   })
 }
 
 test "--explain spells a learned prefix as its line does, and only explains a round's first request"
     with scenarios {
   with_tool(() => {
-    output = """
-      Of 5 acceptors, a fast round needs 4 and a recovery round needs 3.
-
-      tick
-         0  a client proposes open
-         2  a client proposes ann
-         2    A4 accepts [open] in round 0
-         3    A2 accepts [open] in round 0
-         3    A3 accepts [open] in round 0
-         3    A1 accepts [ann] in round 0
-         4  a client proposes bob
-         4    A1 accepts [ann open] in round 0
-         4    A5 accepts [open] in round 0
-         4    A2 accepts [open ann] in round 0
-         5    A4 accepts [open ann] in round 0
-         5  C sees a COLLISION (A1 puts ann before open, A4 the reverse), and prepares recovery round 1
-                  [] = A1 [ann] ⊓ A4 [open] in round 0
-                  no join: A1 has ann without open, and A4 has open without ann
-         6  a client proposes interest
-         6    A2 accepts [open ann bob] in round 0
-         6    A3 accepts [open bob] in round 0
-         7    A3 accepts [open bob ann] in round 0
-         7    A5 accepts [open ann] in round 0
-         7      L1 learns [open], a quorum's common prefix
-                  [open] = A2 [open ann] ⊓ A3 [open] ⊓ A4 [open] ⊓ A5 [open] in round 0
-         7    A1 accepts [ann open bob] in round 0
-         8    A5 accepts [open ann bob] in round 0
-         8      L2 learns [open], a quorum's common prefix
-                  [open] = A2 [open] ⊓ A3 [open] ⊓ A4 [open ann] ⊓ A5 [open] in round 0
-        10  C asks for [open bob ann] in recovery round 1
-                  A3 promised, with [open bob ann] from round 0
-                  A4 promised, with [open ann] from round 0
-                  A5 promised, with [open ann bob] from round 0
-                  C keeps [open bob ann], all that's common to at least 2 of the 3 from round 0
-                  [open bob ann] = A3 [open bob ann] ⊓ A5 [open ann bob] in round 0
-        11  C asks for [open bob ann interest] in recovery round 1
-        11      L1 learns [open ann], a quorum's common prefix
-                  [open ann] = A2 [open ann bob] ⊓ A3 [open bob ann] ⊓ A4 [open ann] ⊓ A5 [open ann] in round 0
-        11      L2 learns [open ann], a quorum's common prefix
-                  [open ann] = A2 [open ann bob] ⊓ A3 [open bob ann] ⊓ A4 [open ann] ⊓ A5 [open ann bob] in round 0
-        12    A1 accepts [open bob ann] in round 1
-        12    A5 accepts [open bob ann] in round 1
-        12    A2 accepts [open bob ann] in round 1
-        12    A3 accepts [open bob ann] in round 1
-        12    A3 accepts [open bob ann interest] in round 1
-        13    A4 accepts [open bob ann] in round 1
-        13    A4 accepts [open bob ann interest] in round 1
-        13    A5 accepts [open bob ann interest] in round 1
-        14      L1 learns [open ann bob], a quorum's common prefix
-                  [open ann bob] = A1 [open bob ann] ⊓ A2 [open bob ann] ⊓ A3 [open bob ann interest] in round 1
-        14      L2 learns [open ann bob], a quorum's common prefix
-                  [open ann bob] = A1 [open bob ann] ⊓ A3 [open bob ann interest] ⊓ A4 [open bob ann] in round 1
-        15    A2 accepts [open bob ann interest] in round 1
-        15  C has recovered, and prepares fast round 2
-        16    A1 accepts [open bob ann interest] in round 1
-        16      L1 learns [open ann bob interest], a quorum's common prefix
-                  [open ann bob interest] = A3 [open bob ann interest] ⊓ A4 [open bob ann interest] ⊓ A5 [open bob ann interest] in round 1
-        16      L2 learns [open ann bob interest], a quorum's common prefix
-                  [open ann bob interest] = A3 [open bob ann interest] ⊓ A4 [open bob ann interest] ⊓ A5 [open bob ann interest] in round 1
-        21  C asks for [open bob ann interest] in fast round 2
-                  A1 promised, with [open bob ann interest] from round 1
-                  A3 promised, with [open bob ann interest] from round 1
-                  A5 promised, with [open bob ann interest] from round 1
-                  C keeps [open bob ann interest], all that's common to at least 1 of the 3 from round 1
-                  [open bob ann interest] = A1 [open bob ann interest] ⊓ A3 [open bob ann interest] ⊓ A5 [open bob ann interest] in round 1
-        22    A3 accepts [open bob ann interest] in round 2
-        23    A2 accepts [open bob ann interest] in round 2
-        24    A5 accepts [open bob ann interest] in round 2
-        25    A4 accepts [open bob ann interest] in round 2
-        26    A1 accepts [open bob ann interest] in round 2
-
-      L1 learned [open ann bob interest]
-
-        ●    open
-        │
-        ├─●  ann       after open
-        │ │
-        ● │  bob       after open
-        │ │
-        ●─╯  interest  after ann, bob
-
-      L2 learned [open ann bob interest]
-
-        ●    open
-        │
-        ├─●  ann       after open
-        │ │
-        ● │  bob       after open
-        │ │
-        ●─╯  interest  after ann, bob
-
-      1 collision, 0 timeouts.
-
-      """
     command = "--explain"
-    expect run_command(command, input: bank) == CommandResult { stdout: output }
+    expect run_command(command, input: bank)
+      == CommandResult { stdout: transcript("bank_explained") }
   })
 }
 
@@ -709,264 +481,42 @@ const early_interest =
 
 test "--explain spells a collision's meet in the first-named acceptor's order" with scenarios {
   with_tool(() => {
-    output = """
-      Of 3 acceptors, a fast round needs 3 and a recovery round needs 2.
-
-      tick
-         0  a client proposes open
-         0  a client proposes ann
-         0  a client proposes bob
-         0  a client proposes interest
-         0    A1 accepts [open] in round 0
-         0    A1 accepts [open ann] in round 0
-         0    A1 accepts [open ann bob] in round 0
-         0    A1 accepts [open ann bob interest] in round 0
-         0    A2 accepts [open] in round 0
-         0    A2 accepts [open bob] in round 0
-         0    A2 accepts [open bob ann] in round 0
-         0    A2 accepts [open bob ann interest] in round 0
-         0    A3 accepts [open] in round 0
-         0    A3 accepts [open bob] in round 0
-         0    A3 accepts [open bob interest] in round 0
-         0    A3 accepts [open bob interest ann] in round 0
-         2      L2 learns [open], a quorum's common prefix
-                  [open] = A1 [open ann bob interest] ⊓ A2 [open bob ann] ⊓ A3 [open] in round 0
-         2      L2 learns [open bob], a quorum's common prefix
-                  [open bob] = A1 [open ann bob interest] ⊓ A2 [open bob ann interest] ⊓ A3 [open bob] in round 0
-         4      L1 learns [open], a quorum's common prefix
-                  [open] = A1 [open ann bob interest] ⊓ A2 [open] ⊓ A3 [open bob interest ann] in round 0
-         4      L1 learns [open bob], a quorum's common prefix
-                  [open bob] = A1 [open ann bob interest] ⊓ A2 [open bob ann] ⊓ A3 [open bob interest ann] in round 0
-         4  C sees a COLLISION (A3 puts interest before ann, A1 the reverse), and prepares recovery round 1
-                  [open bob] = A1 [open ann bob] ⊓ A3 [open bob interest ann] in round 0
-                  no join: A3 has interest before ann, and A1 has ann without interest
-        11  C asks for [open bob ann interest] in recovery round 1
-                  A1 promised, with [open ann bob interest] from round 0
-                  A3 promised, with [open bob interest ann] from round 0
-                  C keeps [open bob], all that's common to at least 2 of the 2 from round 0
-                  [open bob] = A1 [open ann bob interest] ⊓ A3 [open bob interest ann] in round 0
-                  C appends ann interest
-        12    A2 accepts [open bob ann interest] in round 1
-        15    A3 accepts [open bob ann interest] in round 1
-        16    A1 accepts [open bob ann interest] in round 1
-        18  C has recovered, and prepares fast round 2
-        18      L1 learns [open bob ann interest], a quorum's common prefix
-                  [open bob ann interest] = A1 [open bob ann interest] ⊓ A2 [open bob ann interest] in round 1
-        20      L2 learns [open bob ann interest], a quorum's common prefix
-                  [open bob ann interest] = A2 [open bob ann interest] ⊓ A3 [open bob ann interest] in round 1
-        26  C asks for [open bob ann interest] in fast round 2
-                  A1 promised, with [open bob ann interest] from round 1
-                  A2 promised, with [open bob ann interest] from round 1
-                  C keeps [open bob ann interest], all that's common to at least 1 of the 2 from round 1
-                  [open bob ann interest] = A1 [open bob ann interest] ⊓ A2 [open bob ann interest] in round 1
-        28    A2 accepts [open bob ann interest] in round 2
-        29    A1 accepts [open bob ann interest] in round 2
-        29    A3 accepts [open bob ann interest] in round 2
-
-      L1 learned [open bob ann interest]
-
-        ●    open
-        │
-        ├─●  ann       after open
-        │ │
-        ● │  bob       after open
-        │ │
-        ●─╯  interest  after ann, bob
-
-      L2 learned [open bob ann interest]
-
-        ●    open
-        │
-        ├─●  ann       after open
-        │ │
-        ● │  bob       after open
-        │ │
-        ●─╯  interest  after ann, bob
-
-      1 collision, 0 timeouts.
-
-      """
     command = "--explain --acceptors 3"
-    expect run_command(command, input: early_interest) == CommandResult { stdout: output }
+    expect run_command(command, input: early_interest)
+      == CommandResult { stdout: transcript("early_interest_explained") }
   })
 }
 
 test "--explain names each quorum, ahead of the diagram" with scenarios {
   with_tool(() => {
-    output = """
-      Of 4 acceptors, a fast round needs 3 and a recovery round needs 3.
-
-      tick
-         0  a client proposes a
-         1    A1 accepts [a] in round 0
-         1    A4 accepts [a] in round 0
-         2  a client proposes b
-         2    A2 accepts [a] in round 0
-         4  a client proposes c
-         4    A2 accepts [a b] in round 0
-         5    A4 accepts [a b] in round 0
-         5    A1 accepts [a c] in round 0
-         6    A1 accepts [a c b] in round 0
-         6    A3 accepts [c] in round 0
-         7    A4 accepts [a b c] in round 0
-         8    A2 accepts [a b c] in round 0
-        11      L1 learns [a b c] = [a b] ⊔ [c], joining 2 quorums' common prefixes
-                  [a b] = A1 [a c b] ⊓ A2 [a b] ⊓ A4 [a b c] in round 0
-                  [c] = A1 [a c b] ⊓ A3 [c] ⊓ A4 [a b c] in round 0
-
-                  ●  a
-
-                  ●  b
-
-                  ●  c
-
-        14    A3 accepts [c b] in round 0
-
-      L1 learned [a b c]
-
-        ●  a
-
-        ●  b
-
-        ●  c
-
-      0 collisions, 0 timeouts.
-
-      """
     command = "--explain --acceptors 4 --learners 1 --loss 20 --seed 536 --steps"
     expect run_command(command, input: "commands: a b c\ncommute: a b c\n")
-      == CommandResult { stdout: output }
+      == CommandResult { stdout: transcript("several_quorums_explained") }
   })
 }
 
 test "--explain lists the votes that a stalled command has" with scenarios {
   with_tool(() => {
-    output = """
-      Of 5 acceptors, a fast round needs 4 and a recovery round needs 3.
-
-      tick
-         0  a client proposes a
-         1    A1 accepts [a] in round 0
-         1    A2 accepts [a] in round 0
-         1    A3 accepts [a] in round 0
-         9  C has waited too long for a, and prepares recovery round 1
-                  votes for a: A1 A2 A3, and it needs 4
-        11  C asks for [a] in recovery round 1
-                  A1 promised, with [a] from round 0
-                  A2 promised, with [a] from round 0
-                  A3 promised, with [a] from round 0
-                  C keeps [a], all that's common to at least 2 of the 3 from round 0
-                  [a] = A1 [a] ⊓ A2 [a] ⊓ A3 [a] in round 0
-        12    A1 accepts [a] in round 1
-        12    A2 accepts [a] in round 1
-        12    A3 accepts [a] in round 1
-        13      L1 learns [a], a quorum's common prefix
-                  [a] = A1 [a] ⊓ A2 [a] ⊓ A3 [a] in round 1
-
-      L1 learned [a]
-
-        ●  a
-
-      0 collisions, 1 timeout.
-
-      """
     command = "--explain --down 2 --learners 1 --delay 1"
-    expect run_command(command, input: "commands: a\n") == CommandResult { stdout: output }
+    expect run_command(command, input: "commands: a\n")
+      == CommandResult { stdout: transcript("stalled_command") }
   })
 }
 
 test "--explain counts only the promised votes from the latest round" with scenarios {
   with_tool(() => {
-    output = """
-      Of 3 acceptors, a fast round needs 3 and a recovery round needs 2.
-
-      tick
-         0  a client proposes a
-         2  a client proposes b
-         6    A1 accepts [a] in round 0
-         7    A3 accepts [a] in round 0
-        11    A3 accepts [a b] in round 0
-        12    A2 accepts [b] in round 0
-        13  C sees a COLLISION (A2 puts b before a, A1 the reverse), and prepares recovery round 1
-                  [] = A1 [a] ⊓ A2 [b] in round 0
-                  no join: A2 has b without a, and A1 has a without b
-        39  C asks for [a b] in recovery round 1
-                  A1 promised, with [a] from round 0
-                  A2 promised, with [b] from round 0
-                  C keeps [], all that's common to at least 2 of the 2 from round 0
-                  C appends a b
-        40    A3 accepts [a b] in round 1
-        41    A1 accepts [a b] in round 1
-        41    A2 accepts [a b] in round 1
-        43  C has recovered, and prepares fast round 2
-        78  C asks for [a b] in fast round 2
-                  A2 promised, with [a b] from round 1
-                  A3 promised, with [a b] from round 1
-                  C keeps [a b], all that's common to at least 1 of the 2 from round 1
-                  [a b] = A2 [a b] ⊓ A3 [a b] in round 1
-        80    A2 accepts [a b] in round 2
-        90  C has waited too long for a, and prepares recovery round 3
-                  votes for a: A2, and it needs 3
-        97  C asks for [a b] in recovery round 3
-                  A1 promised, with [a b] from round 1
-                  A2 promised, with [a b] from round 2
-                  C keeps [a b], all that's common to at least 1 of the 1 from round 2
-                  [a b] = A2 [a b] in round 2
-        99    A2 accepts [a b] in round 3
-       101    A1 accepts [a b] in round 3
-       101    A3 accepts [a b] in round 3
-       102      L1 learns [a b], a quorum's common prefix
-                  [a b] = A2 [a b] ⊓ A3 [a b] in round 3
-
-      L1 learned [a b]
-
-        ●  a
-        │
-        ●  b  after a
-
-      1 collision, 1 timeout.
-
-      """
     command = "--explain --acceptors 3 --learners 1 --loss 50 --delay 2 --seed 800"
-    expect run_command(command, input: "commands: a b\n") == CommandResult { stdout: output }
+    expect run_command(command, input: "commands: a b\n")
+      == CommandResult { stdout: transcript("promises_from_two_rounds") }
   })
 }
 
 test "--explain says when a command has no votes, and when an acceptor has accepted nothing"
     with scenarios {
   with_tool(() => {
-    output = """
-      Of 3 acceptors, a fast round needs 3 and a recovery round needs 2.
-
-      tick
-         0  a client proposes a
-         2  a client proposes b
-         4    A3 accepts [b] in round 0
-         7    A1 accepts [a] in round 0
-        11    A1 accepts [a b] in round 0
-        15  C has waited too long for a, and prepares recovery round 1
-                  votes for a: none, and it needs 3
-        22  C asks for [a b] in recovery round 1
-                  A2 promised, with [] from round 0
-                  A3 promised, with [b] from round 0
-                  C keeps [], all that's common to at least 2 of the 2 from round 0
-                  C appends a b
-        23    A3 accepts [a b] in round 1
-        26    A1 accepts [a b] in round 1
-        28      L1 learns [a b], a quorum's common prefix
-                  [a b] = A1 [a b] ⊓ A3 [a b] in round 1
-
-      L1 learned [a b]
-
-        ●  a
-        │
-        ●  b  after a
-
-      0 collisions, 1 timeout.
-
-      """
     command = "--explain --acceptors 3 --learners 1 --loss 50 --delay 2 --seed 1700"
-    expect run_command(command, input: "commands: a b\n") == CommandResult { stdout: output }
+    expect run_command(command, input: "commands: a b\n")
+      == CommandResult { stdout: transcript("no_votes") }
   })
 }
 
@@ -1089,269 +639,54 @@ const three_against_two = "commands: a b\nA1: a b\nA2: a b\nA3: a b\nA4: b a\nA5
 
 test "with --fast 5, a learner needs every acceptor's vote" with scenarios {
   with_tool(() => {
-    output = """
-      Of 5 acceptors, a fast round needs 5 and a recovery round needs 3.
-
-      tick
-         0  a client proposes a
-         0  a client proposes b
-         0    A1 accepts [b] in round 0
-         0    A1 accepts [b a] in round 0
-         0    A2 accepts [a] in round 0
-         0    A2 accepts [a b] in round 0
-         0    A3 accepts [a] in round 0
-         0    A3 accepts [a b] in round 0
-         0    A4 accepts [a] in round 0
-         0    A4 accepts [a b] in round 0
-         0    A5 accepts [a] in round 0
-         0    A5 accepts [a b] in round 0
-         1      L1 learns [a], a quorum's common prefix
-                  [a] = A1 [b a] ⊓ A2 [a b] ⊓ A3 [a b] ⊓ A4 [a b] ⊓ A5 [a] in round 0
-         1      L1 learns [a b], a quorum's common prefix
-                  [a b] = A1 [b a] ⊓ A2 [a b] ⊓ A3 [a b] ⊓ A4 [a b] ⊓ A5 [a b] in round 0
-
-      L1 learned [a b]
-
-        ●  a
-
-        ●  b
-
-      0 collisions, 0 timeouts.
-
-      """
     command = "--fast 5 --learners 1 --delay 1 --explain"
     expect run_command(
       command,
       input: "commands: a b\ncommute: a b\nA1: b a\nA2: a b\nA3: a b\nA4: a b\nA5: a b\n",
-    ) == CommandResult { stdout: output }
+    ) == CommandResult { stdout: transcript("fast_5") }
   })
 }
 
 test "a timeout counts votes against --fast" with scenarios {
   with_tool(() => {
-    output = """
-      Of 5 acceptors, a fast round needs 5 and a recovery round needs 3.
-
-      tick
-         0  a client proposes a
-         1    A1 accepts [a] in round 0
-         1    A2 accepts [a] in round 0
-         1    A3 accepts [a] in round 0
-         1    A4 accepts [a] in round 0
-         9  C has waited too long for a, and prepares recovery round 1
-                  votes for a: A1 A2 A3 A4, and it needs 5
-        11  C asks for [a] in recovery round 1
-                  A1 promised, with [a] from round 0
-                  A2 promised, with [a] from round 0
-                  A3 promised, with [a] from round 0
-                  C keeps [a], all that's common to at least 2 of the 3 from round 0
-                  [a] = A1 [a] ⊓ A2 [a] ⊓ A3 [a] in round 0
-        12    A1 accepts [a] in round 1
-        12    A2 accepts [a] in round 1
-        12    A3 accepts [a] in round 1
-        12    A4 accepts [a] in round 1
-        13      L1 learns [a], a quorum's common prefix
-                  [a] = A1 [a] ⊓ A2 [a] ⊓ A3 [a] in round 1
-
-      L1 learned [a]
-
-        ●  a
-
-      0 collisions, 1 timeout.
-
-      """
     command = "--fast 5 --down 1 --learners 1 --delay 1 --explain"
-    expect run_command(command, input: "commands: a\n") == CommandResult { stdout: output }
+    expect run_command(command, input: "commands: a\n")
+      == CommandResult { stdout: transcript("fast_5_timeout") }
   })
 }
 
 test "a fast quorum may be the smaller, and a recovery then waits for its own" with scenarios {
   with_tool(() => {
-    output = """
-      Of 5 acceptors, a fast round needs 3 and a recovery round needs 5.
-
-      tick
-         0  a client proposes a
-         0  a client proposes b
-         0    A1 accepts [a] in round 0
-         0    A1 accepts [a b] in round 0
-         0    A2 accepts [a] in round 0
-         0    A2 accepts [a b] in round 0
-         0    A3 accepts [a] in round 0
-         0    A3 accepts [a b] in round 0
-         0    A4 accepts [b] in round 0
-         0    A4 accepts [b a] in round 0
-         0    A5 accepts [b] in round 0
-         0    A5 accepts [b a] in round 0
-         1      L1 learns [a], a quorum's common prefix
-                  [a] = A1 [a b] ⊓ A2 [a b] ⊓ A3 [a] in round 0
-         1      L1 learns [a b], a quorum's common prefix
-                  [a b] = A1 [a b] ⊓ A2 [a b] ⊓ A3 [a b] in round 0
-         1  C sees a COLLISION (A4 puts b before a, A1 the reverse), and prepares recovery round 1
-                  [] = A1 [a b] ⊓ A4 [b] in round 0
-                  no join: A4 has b without a, and A1 has a before b
-         3  C asks for [a b] in recovery round 1
-                  A1 promised, with [a b] from round 0
-                  A2 promised, with [a b] from round 0
-                  A3 promised, with [a b] from round 0
-                  A4 promised, with [b a] from round 0
-                  A5 promised, with [b a] from round 0
-                  C keeps [a b], all that's common to at least 3 of the 5 from round 0
-                  [a b] = A1 [a b] ⊓ A2 [a b] ⊓ A3 [a b] in round 0
-         4    A1 accepts [a b] in round 1
-         4    A2 accepts [a b] in round 1
-         4    A3 accepts [a b] in round 1
-         4    A4 accepts [a b] in round 1
-         4    A5 accepts [a b] in round 1
-         5  C has recovered, and prepares fast round 2
-         7  C asks for [a b] in fast round 2
-                  A1 promised, with [a b] from round 1
-                  A2 promised, with [a b] from round 1
-                  A3 promised, with [a b] from round 1
-                  A4 promised, with [a b] from round 1
-                  A5 promised, with [a b] from round 1
-                  C keeps [a b], all that's common to at least 1 of the 5 from round 1
-                  [a b] = A1 [a b] ⊓ A2 [a b] ⊓ A3 [a b] ⊓ A4 [a b] ⊓ A5 [a b] in round 1
-         8    A1 accepts [a b] in round 2
-         8    A2 accepts [a b] in round 2
-         8    A3 accepts [a b] in round 2
-         8    A4 accepts [a b] in round 2
-         8    A5 accepts [a b] in round 2
-
-      L1 learned [a b]
-
-        ●  a
-        │
-        ●  b  after a
-
-      1 collision, 0 timeouts.
-
-      """
     command = "--fast 3 --recovery 5 --learners 1 --delay 1 --explain"
-    expect run_command(command, input: three_against_two) == CommandResult { stdout: output }
+    expect run_command(command, input: three_against_two)
+      == CommandResult { stdout: transcript("fast_3_recovery_5") }
   })
 }
 
 test "with --recovery 4, C keeps what's common to 3 of its 4 promises" with scenarios {
   with_tool(() => {
-    output = """
-      Of 5 acceptors, a fast round needs 4 and a recovery round needs 4.
-
-      tick
-         0  a client proposes a
-         0  a client proposes b
-         0    A1 accepts [a] in round 0
-         0    A1 accepts [a b] in round 0
-         0    A2 accepts [a] in round 0
-         0    A2 accepts [a b] in round 0
-         0    A3 accepts [a] in round 0
-         0    A3 accepts [a b] in round 0
-         0    A4 accepts [b] in round 0
-         0    A4 accepts [b a] in round 0
-         0    A5 accepts [b] in round 0
-         0    A5 accepts [b a] in round 0
-         1  C sees a COLLISION (A4 puts b before a, A1 the reverse), and prepares recovery round 1
-                  [] = A1 [a b] ⊓ A4 [b] in round 0
-                  no join: A4 has b without a, and A1 has a before b
-         3  C asks for [a b] in recovery round 1
-                  A1 promised, with [a b] from round 0
-                  A2 promised, with [a b] from round 0
-                  A3 promised, with [a b] from round 0
-                  A4 promised, with [b a] from round 0
-                  C keeps [a b], all that's common to at least 3 of the 4 from round 0
-                  [a b] = A1 [a b] ⊓ A2 [a b] ⊓ A3 [a b] in round 0
-         4    A1 accepts [a b] in round 1
-         4    A2 accepts [a b] in round 1
-         4    A3 accepts [a b] in round 1
-         4    A4 accepts [a b] in round 1
-         4    A5 accepts [a b] in round 1
-         5      L1 learns [a b], a quorum's common prefix
-                  [a b] = A1 [a b] ⊓ A2 [a b] ⊓ A3 [a b] ⊓ A4 [a b] in round 1
-         5  C has recovered, and prepares fast round 2
-         7  C asks for [a b] in fast round 2
-                  A1 promised, with [a b] from round 1
-                  A2 promised, with [a b] from round 1
-                  A3 promised, with [a b] from round 1
-                  A4 promised, with [a b] from round 1
-                  C keeps [a b], all that's common to at least 1 of the 4 from round 1
-                  [a b] = A1 [a b] ⊓ A2 [a b] ⊓ A3 [a b] ⊓ A4 [a b] in round 1
-         8    A1 accepts [a b] in round 2
-         8    A2 accepts [a b] in round 2
-         8    A3 accepts [a b] in round 2
-         8    A4 accepts [a b] in round 2
-         8    A5 accepts [a b] in round 2
-
-      L1 learned [a b]
-
-        ●  a
-        │
-        ●  b  after a
-
-      1 collision, 0 timeouts.
-
-      """
     command = "--recovery 4 --learners 1 --delay 1 --explain"
-    expect run_command(command, input: three_against_two) == CommandResult { stdout: output }
+    expect run_command(command, input: three_against_two)
+      == CommandResult { stdout: transcript("recovery_4") }
   })
 }
 
 test "a fast round can learn with too few up for a recovery round" with scenarios {
   with_tool(() => {
-    output = """
-      Of 5 acceptors, a fast round needs 3 and a recovery round needs 5.
-
-      tick
-         0  a client proposes a
-         1    A1 accepts [a] in round 0
-         1    A2 accepts [a] in round 0
-         1    A3 accepts [a] in round 0
-         2  a client proposes b
-         2      L1 learns [a], a quorum's common prefix
-         3    A1 accepts [a b] in round 0
-         3    A2 accepts [a b] in round 0
-         3    A3 accepts [a b] in round 0
-         4      L1 learns [a b], a quorum's common prefix
-
-      L1 learned [a b]
-
-        ●  a
-        │
-        ●  b  after a
-
-      0 collisions, 0 timeouts.
-
-      """
     command = "--fast 3 --recovery 5 --down 2 --learners 1 --delay 1"
-    expect run_command(command, input: "commands: a b\n") == CommandResult { stdout: output }
+    expect run_command(command, input: "commands: a b\n")
+      == CommandResult { stdout: transcript("only_a_fast_quorum_up") }
   })
 }
 
 test "a run that's stuck with too few up for a recovery round gives up" with scenarios {
   with_tool(() => {
-    output = """
-      Of 5 acceptors, a fast round needs 4 and a recovery round needs 5.
-
-      tick
-         0  a client proposes a
-         0  a client proposes b
-         0    A1 accepts [a] in round 0
-         0    A1 accepts [a b] in round 0
-         0    A2 accepts [a] in round 0
-         0    A2 accepts [a b] in round 0
-         0    A3 accepts [a] in round 0
-         0    A3 accepts [a b] in round 0
-         0    A4 accepts [b] in round 0
-         0    A4 accepts [b a] in round 0
-         1  C sees a COLLISION (A4 puts b before a, A1 the reverse), and prepares recovery round 1
-
-      L1 learned []
-
-      1 collision, 0 timeouts.
-
-      """
     command = "--recovery 5 --down 1 --retries 3 --learners 1 --delay 1"
-    expect run_command(command, input: three_against_two)
-      == CommandResult { exit_code: 1, stdout: output, stderr: too_few_up(5, 4) }
+    expect run_command(command, input: three_against_two) == CommandResult {
+      exit_code: 1,
+      stdout: transcript("stuck_recovery"),
+      stderr: too_few_up(5, 4),
+    }
   })
 }
 
