@@ -4,8 +4,9 @@ import ../diagram
 import ../history { History }
 import ../main { Handful, bank, transcript, with_tool }
 import ../problem
+import ../quorums { Quorums }
 import ../simulation { Percent }
-import ./giving_up { all_lost, out_of_retries }
+import ./giving_up { expected_blame, out_of_retries }
 
 test "each learner's history is drawn, and --quiet leaves out the story" with scenarios {
   with_tool(() => {
@@ -64,7 +65,8 @@ fn bank_diagram(spelling: Str, margin: Size) -> Text {
 }
 
 // Works out the rest of the output from the story, and returns how many commands each learner has.
-fn check_outcome(options: Str) -> List<Int> {
+fn check_outcome(acceptors: Handful, retries: Int, loss: Percent, seed: Int) -> List<Int> {
+  options = "--acceptors {acceptors} --retries {retries} --loss {loss} --seed {seed}"
   command = "bank --learners 3 {options}"
   outcome = run_command(command)
   (story, _) = outcome.stdout.cut_text("L1 learned ")
@@ -87,10 +89,9 @@ fn check_outcome(options: Str) -> List<Int> {
   sizes = learned.map(spelling => Int(spelling.words().count()))
   verdict = if sizes == [4, 4, 4] {
     CommandResult {}
-  } else if options.contains("--loss 100") {
-    CommandResult { exit_code: 1, stderr: all_lost }
   } else {
-    CommandResult { exit_code: 1, stderr: out_of_retries }
+    blame = expected_blame(Quorums.usual(acceptors), up: acceptors, loss: loss, story: story)
+    CommandResult { exit_code: 1, stderr: blame }
   }
 
   expect outcome == CommandResult { ..verdict, stdout: "{story}{ending}" }
@@ -106,17 +107,13 @@ test "the diagrams, the counts and the exit code follow from the story" (
   loss: Percent,
   seed: u32,
 ) with scenarios {
-  with_tool(() => {
-    _ = check_outcome("--acceptors {acceptors} --retries {retries} --loss {loss} --seed {seed}")
-  })
+  with_tool(() => { _ = check_outcome(acceptors, retries, loss, seed) })
 }
 
 test "in such runs, each learner is sometimes the only one left behind" with scenarios {
   with_tool(() => {
-    runs = List.filled_by(
-      100,
-      seed => check_outcome("--acceptors 1 --retries 0 --loss 15 --seed {seed}"),
-    )
+    runs =
+      List.filled_by(100, seed => check_outcome(acceptors: 1, retries: 0, loss: 15, seed: seed))
     for behind in 0..3 {
       expect runs.any(sizes => sizes[behind] == 3 and sizes.sum() == 11)
     }

@@ -2,13 +2,22 @@
 import server/scenarios { CommandResult, run_command }
 import ../main { three_against_two, transcript, with_tool }
 import ../quorums { Quorums }
+import ../simulation { Percent }
 
 const gave_up = "gpaxos: gave up before every command was learned"
 pub const out_of_retries = "{gave_up} (see --retries)\n"
-pub const all_lost = "{gave_up}: --loss 100 loses every message\n"
+const all_lost = "{gave_up}: --loss 100 loses every message\n"
 
 fn too_few_up(needed: Int, up: Int) -> Text {
   "{gave_up}: a recovery round needs {needed}, and --down leaves {up}\n"
+}
+
+// What a run that gives up should say, going by its options and its story.
+pub fn expected_blame(sizes: Quorums, up: Int, loss: Percent, story: Str) -> Text {
+  has_a_round =
+    up >= sizes.recovery or (up >= sizes.fast and not story.contains("prepares recovery round"))
+  if not has_a_round { return too_few_up(sizes.recovery, up) }
+  if loss == 100 { all_lost } else { out_of_retries }
 }
 
 test "a majority is enough to learn, and without one the run gives up with 1" with scenarios {
@@ -63,21 +72,15 @@ test "giving up blames --loss 100, if the first fast round had enough up" with s
   })
 }
 
-// Expects a run that gives up to say why, going by its options and its story. Returns its message.
-fn check_blame(acceptors: Int, sizes: Quorums, up: Int, network: Str) -> Text {
+// Expects a run that gives up to say why, and returns its message.
+fn check_blame(acceptors: Int, sizes: Quorums, up: Int, loss: Percent, retries: Int) -> Text {
   nodes = "--acceptors {acceptors} --fast {sizes.fast} --recovery {sizes.recovery}"
-  outcome = run_command("bank {nodes} --down {acceptors - up} {network}")
-  has_a_round = up >= sizes.recovery
-    or (up >= sizes.fast and not outcome.stdout.contains("prepares recovery round"))
+  outcome = run_command("bank {nodes} --down {acceptors - up} --loss {loss} --retries {retries}")
   expect (outcome.exit_code, outcome.stderr)
     == if outcome.stdout.count("●") == 2 * 4 {
       (0, "")
-    } else if not has_a_round {
-      (1, too_few_up(sizes.recovery, up))
-    } else if network.contains("--loss 100") {
-      (1, all_lost)
     } else {
-      (1, out_of_retries)
+      (1, expected_blame(sizes, up, loss, outcome.stdout))
     }
 
   outcome.stderr
@@ -92,9 +95,7 @@ test "a run only blames --retries if messages get through, and enough are up for
         sizes = Quorums.choose(acceptors, fast, recovery) catch _ { continue }
         for up in 0..=acceptors {
           for loss in [0, 40, 99, 100] {
-            for retries in [0, 5] {
-              _ = check_blame(acceptors, sizes, up, "--loss {loss} --retries {retries}")
-            }
+            for retries in [0, 5] { _ = check_blame(acceptors, sizes, up, loss, retries) }
           }
         }
       }
@@ -105,7 +106,7 @@ test "a run only blames --retries if messages get through, and enough are up for
 test "with just a fast quorum up, the blame depends on whether C left round 0" with scenarios {
   with_tool(() => {
     sizes = Quorums { fast: 3, recovery: 5 }
-    expect check_blame(5, sizes, 3, "--loss 99 --retries 0") == out_of_retries
-    expect check_blame(5, sizes, 3, "--loss 40 --retries 5") == too_few_up(5, 3)
+    expect check_blame(5, sizes, up: 3, loss: 99, retries: 0) == out_of_retries
+    expect check_blame(5, sizes, up: 3, loss: 40, retries: 5) == too_few_up(5, 3)
   })
 }
