@@ -32,6 +32,30 @@ test "--steps draws once for a vote that completes several quorums" with scenari
   })
 }
 
+test "--steps adds nothing to --quiet, and a diagram's lines may cross" with scenarios {
+  with_tool(() => {
+    output = """
+      L1 learned [a b c d e]
+
+        ●        a
+        │
+        │ ●      b
+        │ │
+        │ │ ●    c
+        │ │ │
+        ├─│─┼─●  d  after a, c
+        │ │ │
+        ●─┴─╯    e  after a, b, c
+
+      0 collisions, 0 timeouts.
+
+      """
+    input = "commands: a b c d e\ncommute: a b c\ncommute: b d\ncommute: d e\n"
+    expect run_command("--quiet --steps --learners 1 --delay 1", input: input)
+      == CommandResult { stdout: output }
+  })
+}
+
 test "learners that end apart each get their own diagram, and the run ends with 1" with scenarios {
   with_tool(() => {
     outcome = """

@@ -61,6 +61,16 @@ test "giving up blames --down, if too few are up for a recovery round" with scen
   })
 }
 
+test "giving up blames --down ahead of --loss 100, even with every acceptor down" with scenarios {
+  with_tool(() => {
+    expect run_command("--down 5 --loss 100 --quiet", input: "commands: a\n") == CommandResult {
+      exit_code: 1,
+      stdout: "L1 learned []\n\nL2 learned []\n\n0 collisions, 0 timeouts.\n",
+      stderr: too_few_up(3, 0),
+    }
+  })
+}
+
 test "giving up blames --loss 100, if the first fast round had enough up" with scenarios {
   with_tool(() => {
     command = "--fast 3 --recovery 5 --down 1 --loss 100 --quiet --learners 1"
@@ -69,6 +79,27 @@ test "giving up blames --loss 100, if the first fast round had enough up" with s
       stdout: "L1 learned []\n\n0 collisions, 0 timeouts.\n",
       stderr: all_lost,
     }
+  })
+}
+
+test "giving up blames --retries, if they run out before a timeout could help" with scenarios {
+  with_tool(() => {
+    output = """
+      Of 5 acceptors, a fast round needs 4 and a recovery round needs 3.
+
+      tick
+         0  a client proposes a
+         1    A1 accepts [a] in round 0
+         1    A2 accepts [a] in round 0
+         1    A3 accepts [a] in round 0
+
+      L1 learned []
+
+      0 collisions, 0 timeouts.
+
+      """
+    expect run_command("--down 2 --retries 2 --learners 1 --delay 1", input: "commands: a\n")
+      == CommandResult { exit_code: 1, stdout: output, stderr: out_of_retries }
   })
 }
 

@@ -1,6 +1,6 @@
 // Unusual input that the program accepts. What it refuses is in refusals.tests.
 import server/scenarios { CommandResult, run_command }
-import ../main { with_tool }
+import ../main { transcript, with_tool }
 
 test "with no commands, nothing is learned" with scenarios {
   with_tool(() => {
@@ -34,5 +34,14 @@ test "a name may have a comma inside it, and a comment may have anything" with s
     input = "#C#, F#\ncommands: (1,2) x,y\t# pay#1, pay#2\n"
     expect run_command("--quiet --delay 1 --learners 1", input: input)
       == CommandResult { stdout: output }
+  })
+}
+
+test "a file may have a byte order mark, CR LF, a no-break space and wide names" with scenarios {
+  with_tool(() => {
+    file = "\u{feff}commands: 茶\r\ncommands: lemon\u{a0}砂糖\r\ncommute: 砂糖 lemon\r\n"
+    scenarios.write_file("tea.txt", file)
+    expect run_command("tea.txt --acceptors 1 --learners 1 --delay 1")
+      == CommandResult { stdout: transcript("tea") }
   })
 }

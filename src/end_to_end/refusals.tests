@@ -56,6 +56,20 @@ test "a name that begins or ends with a comma is refused" with scenarios {
   })
 }
 
+test "a refusal counts every kind of line ending" with scenarios {
+  with_tool(() => {
+    expect run_command("--acceptors 3", input: "commands: a b\r# a note\u{2028}A4: b a\n")
+      == refusal("line 3: there's no acceptor A4 (see --acceptors)")
+  })
+}
+
+test "a stray comma is told ahead of an unknown acceptor or an unlisted name" with scenarios {
+  with_tool(() => {
+    expect run_command("", input: "commands: a b\nA9: c a,\n")
+      == refusal("line 2: a, begins or ends with a comma, but only spaces separate names")
+  })
+}
+
 test "a size that's out of range is refused" with scenarios {
   with_tool(() => {
     expect run_command("--fast 6", input: "commands: a\n")
@@ -82,5 +96,15 @@ test "sizes that could let learners disagree are refused, before the input is re
       == refusal("--fast has to be at least 4 of 5 when --recovery is 3, {reason}")
     expect run_command("bank --fast 3 --recovery 4 --quiet")
       == refusal("--fast has to be at least 4 of 5 when --recovery is 4, {reason}")
+    expect run_command("missing.txt --acceptors 7 --fast 4 --recovery 5")
+      == refusal("--fast has to be at least 5 of 7 when --recovery is 5, {reason}")
+  })
+}
+
+test "if both sizes are too small, only --recovery is told" with scenarios {
+  with_tool(() => {
+    expect run_command("--acceptors 6 --fast 1 --recovery 3", input: "commands: a\n") == refusal(
+      "--recovery has to be at least 4 of 6, or two recovery quorums might share no acceptor (see --help)"
+    )
   })
 }
