@@ -87,8 +87,8 @@ pub proof fn keeping_extends_learning(
 
 pub data Run { cluster: Cluster, story: List<Entry> }
 
-type Node = acceptor(Size) | coordinator | learner(Size)
-type Action = propose(Command) | deliver(MessageId, Node) | retry
+pub type Node = acceptor(Size) | coordinator | learner(Size)
+pub type Action = propose(Command) | deliver(MessageId, Node) | retry
 
 // Actions that are due at the same tick happen in the order that they were scheduled.
 data Due { tick: Int, number: Int, action: Action }

@@ -1,0 +1,43 @@
+// The inputs for tests of whole runs, which are kept small enough for the slow model.
+import ./model { Model, pick_quorums }
+import ./problem { Problem }
+import ./simulation { Settings }
+
+pub const names = ["a", "b", "c", "d"]
+
+// These keep generated runs small.
+pub type Nodes = u16 where 1 <= it <= 9
+pub type Ticks = u16 where 0 <= it <= 12
+
+pub data Small {
+  acceptors: Nodes,
+  learners: Nodes,
+  seed: Int,
+  delay: Nodes,
+  gap: Ticks,
+  sizes: u8? = none,
+}
+
+pub const usual = Small { acceptors: 5, learners: 2, seed: 1, delay: 5, gap: 2 }
+
+pub fn Small.settings(self) -> Settings {
+  Settings {
+    acceptors: @acceptors,
+    quorums: pick_quorums(@acceptors, @sizes),
+    learners: @learners,
+    seed: @seed,
+    delay: @delay,
+    gap: @gap,
+    loss: 0,
+    down: 0,
+    retries: 1000,
+  }
+}
+
+pub type Loss = Int where 0 <= it <= 60
+
+pub fn problem_of(model: Model) -> Problem {
+  pairs = model.commuting.filter(((a, b)) => a != b)
+  lines = pairs.map(((a, b)) => "commute: {names[a]} {names[b]}\n")
+  problem.parse("commands: a b c d\n" + lines.join(""))
+}
