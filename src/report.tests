@@ -5,6 +5,9 @@ import ./quorums { Quorums }
 import ./simulation { Settings, moves_of, run }
 import ./small_runs { Loss, Nodes, Small, Ticks, names, problem_of, usual }
 
+const one_pair_commutes = Model { commuting: [(0, 1)] }
+const most_commute = Model { commuting: [(0, 1), (0, 2), (1, 2), (2, 3)] }
+
 // Expects the story to have just the narrator's lines, and returns them, each with its working.
 fn check_story(model: Model, settings: Settings) -> List<Text> {
   given = problem_of(model)
@@ -29,6 +32,14 @@ fn check_story(model: Model, settings: Settings) -> List<Text> {
   lines
 }
 
+// Checks a run for each seed, and returns the lines of them all. The "such runs" tests use it to
+// show that runs like the generated ones reach each kind of line.
+fn check_stories(model: Model, seed_count: Size, settings_for: fn(Int) -> Settings) -> List<Text> {
+  var lines = List<Text>()
+  for seed in 0..seed_count { lines.append(check_story(model, settings_for(seed))) }
+  lines
+}
+
 test "the story tells each quorum's common prefix that's new, and its joins are true" (
   model: Model,
   small: Small,
@@ -38,13 +49,10 @@ test "the story tells each quorum's common prefix that's new, and its joins are 
 }
 
 test "such runs reach every form of that line, if most commands commute" {
-  model = Model { commuting: [(0, 1), (0, 2), (1, 2), (2, 3)] }
-  lines = List
-    .filled_by(60, seed => {
-      small = Small { acceptors: Nodes(4 + seed % 4), learners: 2, seed, delay: 5, gap: 1 }
-      check_story(model, Settings { ..small.settings(), loss: 20 })
-    })
-    .flat_map(each => each)
+  lines = check_stories(most_commute, 60, seed => {
+    small = Small { acceptors: Nodes(4 + seed % 4), learners: 2, seed, delay: 5, gap: 1 }
+    Settings { ..small.settings(), loss: 20 }
+  })
 
   for ending in ["], a quorum's common prefix", "joining a quorum's common prefix"] {
     expect lines.any(line => line.ends_with(ending))
@@ -71,15 +79,10 @@ test "each line of the story is true and none is missing, even if the run gives 
 }
 
 test "such runs reach each of the coordinator's lines, in later rounds too" {
-  lines = List
-    .filled_by(40, seed => {
-      small = Small { acceptors: 5, learners: 1, seed, delay: 4, gap: Ticks(seed % 13) }
-      check_story(
-        Model { commuting: [(0, 1)] },
-        Settings { ..small.settings(), loss: 30, down: u16(seed % 3) },
-      )
-    })
-    .flat_map(each => each)
+  lines = check_stories(one_pair_commutes, 40, seed => {
+    small = Small { acceptors: 5, learners: 1, seed, delay: 4, gap: Ticks(seed % 13) }
+    Settings { ..small.settings(), loss: 30, down: u16(seed % 3) }
+  })
 
   for words in [
     "COLLISION", "waited too long", "has recovered", "in recovery round", "in fast round",
@@ -107,17 +110,10 @@ test "the working is what a seminar would find from the ballots that reached eac
 }
 
 test "such runs reach every form of the working" {
-  model = Model { commuting: [(0, 1), (0, 2), (1, 2), (2, 3)] }
-  lines = List
-    .filled_by(210, seed => {
-      small = Small { acceptors: Nodes(1 + seed % 7), learners: 2, seed, delay: 5, gap: 1 }
-      check_story(model, Settings {
-        ..small.settings(),
-        loss: 20 + 20 * (seed % 3),
-        explains: true,
-      })
-    })
-    .flat_map(each => each)
+  lines = check_stories(most_commute, 210, seed => {
+    small = Small { acceptors: Nodes(1 + seed % 7), learners: 2, seed, delay: 5, gap: 1 }
+    Settings { ..small.settings(), loss: 20 + 20 * (seed % 3), explains: true }
+  })
 
   for words in [
     "joining 2 quorums'",
@@ -140,21 +136,13 @@ test "such runs reach every form of the working" {
 
 test "such runs recover with either size as the larger, and learn in both kinds of round" {
   (fast, recovery) = each((7, 4), (4, 7), (5, 6), (6, 5))
-  lines = List
-    .filled_by(20, seed => {
-      small = Small { ..usual, acceptors: 7, seed }
-      check_story(
-        Model { commuting: [(0, 1)] },
-        Settings {
-          ..small.settings(),
-          quorums: Quorums { fast, recovery },
-          gap: u16(3 * seed),  // Some commands collide, and some come after a recovery.
-          loss: 20,
-          explains: true,
-        },
-      )
-    })
-    .flat_map(each => each)
+  lines = check_stories(one_pair_commutes, 20, seed => Settings {
+    ..Small { ..usual, acceptors: 7, seed }.settings(),
+    quorums: Quorums { fast, recovery },
+    gap: u16(3 * seed),  // Some commands collide, and some come after a recovery.
+    loss: 20,
+    explains: true,
+  })
 
   expect lines.any(line => line.contains("has recovered"))
   for round in 0..=2 {
@@ -202,5 +190,5 @@ test "what's kept extends each prefix that's learned from an earlier round" (
 
 test "in such runs, some of those prefixes are only learned afterwards" {
   runs = List.filled_by(60, seed => Small { ..usual, learners: 4, delay: 9, gap: 4, seed })
-  expect runs.sum(small => check_keeping(Model { commuting: [(0, 1)] }, small.settings())) >= 5
+  expect runs.sum(small => check_keeping(one_pair_commutes, small.settings())) >= 5
 }
