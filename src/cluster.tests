@@ -39,9 +39,9 @@ fn run_at_random(
   model: Model,
   acceptor_count: SmallCluster,
   seed: Int,
-  sizes: u8? = none,
+  quorums_index: u8? = none,
 ) -> Cluster {
-  var cluster = Cluster.new(model.config(acceptor_count, sizes), 3)
+  var cluster = Cluster.new(model.config(acceptor_count, quorums_index), 3)
   var chaos = Chaos { rng: random.new(seed) }
   for _ in 0..1500 {
     before = cluster.learners.map(learner => copy learner.learned)
@@ -73,9 +73,9 @@ test "whatever the network does, learners grow and agree, and collisions are rea
   model: Model,
   acceptor_count: SmallCluster,
   seed: Int,
-  sizes: u8?,
+  quorums_index: u8?,
 ) {
-  _ = run_at_random(model, acceptor_count, seed, sizes)
+  _ = run_at_random(model, acceptor_count, seed, quorums_index)
 }
 
 test "those random runs get as far as learning after a recovery" {

@@ -73,13 +73,16 @@ pub fn Model.conflicts(self) -> Conflicts {
   conflicts
 }
 
-pub fn Model.config(self, acceptor_count: AcceptorCount, pick: u8? = none) -> Config {
-  Config { acceptor_count, quorums: pick_quorums(acceptor_count, pick), conflicts: @conflicts() }
+pub fn Model.config(self, acceptor_count: AcceptorCount, quorums_index: u8? = none) -> Config {
+  Config {
+    acceptor_count,
+    quorums: pick_quorums(acceptor_count, quorums_index),
+    conflicts: @conflicts(),
+  }
 }
 
-// One of all the pairs of sizes that a user may choose, or else the usual pair.
-pub fn pick_quorums(acceptor_count: AcceptorCount, pick: u8?) -> Quorums {
-  at = pick else return Quorums.usual(acceptor_count)
+// All the pairs of sizes that a user may choose.
+pub fn allowed_quorums(acceptor_count: AcceptorCount) -> List<Quorums> {
   var allowed = List<Quorums>()
   for fast in 1..=acceptor_count {
     for recovery in 1..=acceptor_count {
@@ -88,6 +91,13 @@ pub fn pick_quorums(acceptor_count: AcceptorCount, pick: u8?) -> Quorums {
     }
   }
 
+  allowed
+}
+
+// One of those pairs, or the usual pair if there's no index. An index past the end wraps around.
+pub fn pick_quorums(acceptor_count: AcceptorCount, index: u8?) -> Quorums {
+  at = index else return Quorums.usual(acceptor_count)
+  allowed = allowed_quorums(acceptor_count)
   allowed[at % allowed.size]
 }
 

@@ -3,7 +3,7 @@ import ./model { Model }
 import ./narrator { Narrator, Wordings, margin }
 import ./quorums { Quorums }
 import ./simulation { Settings, moves_of, run }
-import ./small_runs { Loss, Nodes, Small, Ticks, names, problem_of, usual }
+import ./small_runs { Gap, Loss, NodeCount, RetryCount, Small, names, problem_of, usual }
 
 const one_pair_commutes = Model { commuting: [(0, 1)] }
 const most_commute = Model { commuting: [(0, 1), (0, 2), (1, 2), (2, 3)] }
@@ -50,7 +50,7 @@ test "the story tells each quorum's common prefix that's new, and its joins are 
 
 test "such runs reach every form of that line, if most commands commute" {
   lines = check_stories(most_commute, 60, seed => {
-    small = Small { acceptors: Nodes(4 + seed % 4), learners: 2, seed, delay: 5, gap: 1 }
+    small = Small { acceptors: NodeCount(4 + seed % 4), learners: 2, seed, delay: 5, gap: 1 }
     Settings { ..small.settings(), loss: 20 }
   })
 
@@ -68,7 +68,7 @@ test "each line of the story is true and none is missing, even if the run gives 
   small: Small,
   loss: Loss,
   down: u16,
-  retries: Ticks,
+  retries: RetryCount,
 ) {
   _ = check_story(model, Settings {
     ..small.settings(),
@@ -80,7 +80,7 @@ test "each line of the story is true and none is missing, even if the run gives 
 
 test "such runs reach each of the coordinator's lines, in later rounds too" {
   lines = check_stories(one_pair_commutes, 40, seed => {
-    small = Small { acceptors: 5, learners: 1, seed, delay: 4, gap: Ticks(seed % 13) }
+    small = Small { acceptors: 5, learners: 1, seed, delay: 4, gap: Gap(seed % 13) }
     Settings { ..small.settings(), loss: 30, down: u16(seed % 3) }
   })
 
@@ -97,7 +97,7 @@ test "the working is what a seminar would find from the ballots that reached eac
   small: Small,
   loss: Loss,
   down: u16,
-  retries: Ticks,
+  retries: RetryCount,
 ) {
   _ = check_story(model, Settings { ..small.settings(), loss, explains: true })
   _ = check_story(model, Settings {
@@ -111,7 +111,7 @@ test "the working is what a seminar would find from the ballots that reached eac
 
 test "such runs reach every form of the working" {
   lines = check_stories(most_commute, 210, seed => {
-    small = Small { acceptors: Nodes(1 + seed % 7), learners: 2, seed, delay: 5, gap: 1 }
+    small = Small { acceptors: NodeCount(1 + seed % 7), learners: 2, seed, delay: 5, gap: 1 }
     Settings { ..small.settings(), loss: 20 + 20 * (seed % 3), explains: true }
   })
 

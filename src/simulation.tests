@@ -1,9 +1,11 @@
 // Tests that runs learn every command, and then the network's delays, losses and retries.
 import ./messages { Message }
-import ./model { Few, Model, all_sequences, ballot, history_of }
+import ./model { Few, Model, all_sequences, allowed_quorums, ballot, history_of }
 import ./narrator { Narrator }
 import ./problem
-import ./small_runs { Loss, Nodes, Small, Ticks, names, problem_of, usual }
+import ./small_runs {
+  DownCount, Loss, NodeCount, RetryCount, Small, max_nodes, names, problem_of, usual,
+}
 
 fn expect_all_learned_alike(done: Run, model: Model) {
   first = done.cluster.learners[0].learned.commands
@@ -30,9 +32,11 @@ test "all is learned despite lost messages, while a recovery quorum is up" (
 
 test "with each pair of sizes, exactly a recovery quorum is enough to learn all" {
   model = Model { commuting: [(0, 1)] }
-  for acceptors in 1..=9 {
-    for sizes in 0..19 {  // Nine acceptors have the most pairs.
-      small = Small { ..usual, acceptors: Nodes(acceptors), sizes: u8(sizes), seed: sizes }
+  most_pairs = allowed_quorums(max_nodes).size
+  for acceptors in 1..=max_nodes {
+    // Fewer acceptors have fewer pairs, which are then tried again with other seeds.
+    for at in 0..most_pairs {
+      small = Small { ..usual, acceptors: NodeCount(acceptors), quorums_index: u8(at), seed: at }
       down = u16(acceptors - small.settings().quorums.recovery)
       settings = Settings { ..small.settings(), loss: 30, down }
       expect_all_learned_alike(run(problem_of(model), settings), model)
@@ -43,7 +47,7 @@ test "with each pair of sizes, exactly a recovery quorum is enough to learn all"
 test "lost messages and silent acceptors never make commuting commands collide" (
   small: Small,
   loss: Percent,
-  down: Ticks,
+  down: DownCount,
 ) {
   settings = Settings { ..small.settings(), loss, down, retries: 20 }
   expect run(problem.parse("commands: a b c d\ncommute: a b c d"), settings).collisions() == 0
@@ -197,7 +201,7 @@ test "retries keep time while a command is unlearned, until enough in a row teac
   model: Model,
   small: Small,
   loss: Percent,
-  retries: Ticks,
+  retries: RetryCount,
 ) {
   settings = Settings { ..small.settings(), loss, retries }
   var narrator = Narrator.new(model, settings), futile = 0, due: Int? = none

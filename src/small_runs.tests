@@ -5,17 +5,22 @@ import ./simulation { Settings }
 
 pub const names = ["a", "b", "c", "d"]
 
-// These keep generated runs small.
-pub type Nodes = u16 where 1 <= it <= 9
-pub type Ticks = u16 where 0 <= it <= 12
+pub const max_nodes = 9
+
+pub type NodeCount = u16 where 1 <= it <= max_nodes
+pub type DownCount = u16 where 0 <= it <= 12
+pub type RetryCount = u16 where 0 <= it <= 12
+type Delay = u16 where 1 <= it <= 9
+pub type Gap = u16 where 0 <= it <= 12
+pub type Loss = Int where 0 <= it <= 60
 
 pub data Small {
-  acceptors: Nodes,
-  learners: Nodes,
+  acceptors: NodeCount,
+  learners: NodeCount,
   seed: Int,
-  delay: Nodes,
-  gap: Ticks,
-  sizes: u8? = none,
+  delay: Delay,
+  gap: Gap,
+  quorums_index: u8? = none,  // See `pick_quorums`.
 }
 
 pub const usual = Small { acceptors: 5, learners: 2, seed: 1, delay: 5, gap: 2 }
@@ -23,7 +28,7 @@ pub const usual = Small { acceptors: 5, learners: 2, seed: 1, delay: 5, gap: 2 }
 pub fn Small.settings(self) -> Settings {
   Settings {
     acceptors: @acceptors,
-    quorums: pick_quorums(@acceptors, @sizes),
+    quorums: pick_quorums(@acceptors, @quorums_index),
     learners: @learners,
     seed: @seed,
     delay: @delay,
@@ -33,8 +38,6 @@ pub fn Small.settings(self) -> Settings {
     retries: 1000,
   }
 }
-
-pub type Loss = Int where 0 <= it <= 60
 
 pub fn problem_of(model: Model) -> Problem {
   pairs = model.commuting.filter(((a, b)) => a != b)

@@ -1,6 +1,7 @@
 // Runs that give up, and what they blame.
 import server/scenarios { CommandResult, run_command }
 import ../main { three_against_two, transcript, with_tool }
+import ../model { allowed_quorums }
 import ../quorums { Quorums }
 import ../simulation { Percent }
 
@@ -121,13 +122,10 @@ test "a run only blames --retries if messages get through, and enough are up for
     with scenarios {
   acceptors = each(1..=7)
   with_tool(() => {
-    for fast in 1..=acceptors {
-      for recovery in 1..=acceptors {
-        sizes = Quorums.choose(acceptors, fast, recovery) catch _ { continue }
-        for up in 0..=acceptors {
-          for loss in [0, 40, 99, 100] {
-            for retries in [0, 5] { _ = check_blame(acceptors, sizes, up, loss, retries) }
-          }
+    for sizes in allowed_quorums(acceptors) {
+      for up in 0..=acceptors {
+        for loss in [0, 40, 99, 100] {
+          for retries in [0, 5] { _ = check_blame(acceptors, sizes, up, loss, retries) }
         }
       }
     }
