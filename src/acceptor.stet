@@ -32,13 +32,13 @@ pub spec fn Acceptor.knows_of(self, command: Command) -> Bool {
 pub spec fn Acceptor.may_step(self, next: Acceptor, message: Message, reply: Message?) -> Bool {
   is_appended =
     is_fast(@vote.round) and @vote.round == next.vote.round and @vote.leads_to(next.vote)
-  is_asked_for = message is :accept(asked)
+  is_asked_for = message is :request(request)
     and next.vote.is_newer_than(@vote)
-    and asked.round == next.vote.round
-    and if is_fast(asked.round) {
-      asked.leads_to(next.vote) and asked.round > @vote.round
+    and request.round == next.vote.round
+    and if is_fast(request.round) {
+      request.leads_to(next.vote) and request.round > @vote.round
     } else {
-      asked == next.vote
+      request == next.vote
     }
 
   is_honest = match reply {
@@ -78,18 +78,18 @@ pub fn Acceptor.receive(edit self, message: Message) -> Message? {
     result == :promise(@id, round, @vote)
   }
 
-  claim if message is :accept(asked) and asked.round >= was.promised {
-    result == :vote(@id, @vote) and @vote.round == asked.round
+  claim if message is :request(request) and request.round >= was.promised {
+    result == :vote(@id, @vote) and @vote.round == request.round
   }
 
   // A command isn't left out because it arrived during a recovery.
-  claim if message is :accept(asked) and asked.round >= was.promised {
-    if is_fast(asked.round) {
-      asked.round == was.vote.round or every command: Command {
+  claim if message is :request(request) and request.round >= was.promised {
+    if is_fast(request.round) {
+      request.round == was.vote.round or every command: Command {
         if @heard.has(command) { @vote.history.has(command) }
       }
     } else {
-      not asked.is_newer_than(@vote)
+      not request.is_newer_than(@vote)
     }
   }
 
@@ -100,7 +100,7 @@ pub fn Acceptor.receive(edit self, message: Message) -> Message? {
   match message {
     :propose(command) => @on_propose(command)
     :prepare(round) => @on_prepare(round)
-    :accept(ballot) => @on_accept(ballot)
+    :request(request) => @on_request(request)
     :promise(_, _, _) | :vote(_, _) => none
   }
 }
@@ -113,7 +113,7 @@ fn Acceptor.on_propose(edit self, command: Command) -> Message? {
   :vote(@id, @vote)
 }
 
-// A repeated request gets the same promise again, in case the first was lost.
+// A repeated prepare gets the same promise again, in case the first was lost.
 fn Acceptor.on_prepare(edit self, round: Round) -> Message? {
   if round < @promised or round <= @vote.round { return none }
   @promised = round
@@ -121,15 +121,15 @@ fn Acceptor.on_prepare(edit self, round: Round) -> Message? {
 }
 
 // A repeated request gets the current vote, which is how a lost vote is made good.
-fn Acceptor.on_accept(edit self, ballot: Ballot) -> Message? {
-  if ballot.round < @promised { return none }
-  @promised = ballot.round
-  if ballot.round > @vote.round {
-    @vote = ballot
-    if is_fast(ballot.round) { @vote.history = ballot.history.join(@heard) }
-  } else if not is_fast(ballot.round) and ballot.history.size() > @vote.history.size() {
+fn Acceptor.on_request(edit self, request: Ballot) -> Message? {
+  if request.round < @promised { return none }
+  @promised = request.round
+  if request.round > @vote.round {
+    @vote = request
+    if is_fast(request.round) { @vote.history = request.history.join(@heard) }
+  } else if not is_fast(request.round) and request.history.size() > @vote.history.size() {
     // The coordinator only appends during a recovery round, so the longer history is the later.
-    @vote = ballot
+    @vote = request
   }
 
   :vote(@id, @vote)

@@ -19,7 +19,7 @@ pub fn Config.quorum(self, round: Round) -> Int {
   if is_fast(round) { @quorums.fast } else { @quorums.recovery }
 }
 
-// A history that's proposed or accepted in a round.
+// A history that's requested or voted for in a round.
 pub data Ballot { round: Round, history: History }
 
 // Compares two ballots from one node. Its history only grows within a round, so the longer is

@@ -219,7 +219,7 @@ pub fn Cluster.deliver_to_coordinator(edit self, id: MessageId) {
   }
 
   // A round's first request follows enough promises, and begins with what it keeps of them.
-  claim if (old @coordinator).proposal is none and @coordinator.proposal is some(first) {
+  claim if (old @coordinator).request is none and @coordinator.request is some(first) {
     @coordinator.promises.size() >= @config.quorums.recovery
       and safe_history(@coordinator.promises, @config).commands.is_prefix_of(first.commands)
   }

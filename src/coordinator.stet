@@ -27,8 +27,8 @@ data Wait { command: Command, timers: Int }
 pub type Coordinator {
   pub readonly round: Round,
   pub readonly cause: Cause,
-  // What it has asked the acceptors to accept in this round, or none while it waits for promises.
-  pub readonly proposal: History?,
+  // What it has asked the acceptors to vote for in this round, or none while it waits for promises.
+  pub readonly request: History?,
   pub readonly promises: Tally,     // For this round.
   pub readonly votes: Tally,        // In this round.
   pub readonly ended_votes: Tally,  // Those that it held when it ended the round before.
@@ -44,7 +44,7 @@ pub fn Coordinator.new(config: Config) -> Coordinator {
   Coordinator {
     round: 0,
     cause: :start,
-    proposal: History.empty(),
+    request: History.empty(),
     promises: Tally.new(config),
     votes: Tally.new(config),
     ended_votes: Tally.new(config),
@@ -62,7 +62,7 @@ pub spec fn Coordinator.has_heard_nobody(self, config: Config) -> Bool {
 pub spec fn Coordinator.knows_of(self, command: Command) -> Bool {
   @heard.has(command)
     or @promises.mentions(command)
-    or (@proposal is some(history) and history.has(command))
+    or (@request is some(history) and history.has(command))
 }
 
 // The coordinator's side of Paxos: all that the cluster's safety needs of one step. The timer
@@ -76,7 +76,7 @@ pub spec fn Coordinator.may_step(
 ) -> Bool {
   if next.round != @round {
     return next.round == @round + 1
-      and next.proposal is none
+      and next.request is none
       and next.has_heard_nobody(config)
       and reply == :prepare(next.round)
   }
@@ -91,7 +91,7 @@ pub spec fn Coordinator.may_step(
       and vote.round == @round
       and id < @votes.ballots.size
       and next.votes.ballots == @votes.ballots.with_item_at(id, vote))
-  is_careful = match (@proposal, next.proposal) {
+  is_careful = match (@request, next.request) {
     (none, none) => true
     (none, some(first)) => next.promises.size() >= config.quorums.recovery
       and is_covered(next.promises, first, config.conflicts)
@@ -101,7 +101,7 @@ pub spec fn Coordinator.may_step(
 
   is_honest = match reply {
     none | some(:prepare(_)) => true
-    some(:accept(ballot)) => ballot.round == @round and next.proposal == ballot.history
+    some(:request(ballot)) => ballot.round == @round and next.request == ballot.history
     some(_) => false
   }
 
@@ -207,32 +207,32 @@ pub fn Coordinator.receive(edit self, message: Message, config: Config) -> Messa
   }
 
   // A round's first request begins with what it keeps from the promises.
-  claim if (old @proposal) is none and @proposal is some(first) {
+  claim if (old @request) is none and @request is some(first) {
     safe_history(@promises, config).commands.is_prefix_of(first.commands)
   }
 
   // It keeps each promise until it has a recovery quorum's, and then asks for a history at once.
   claim if message is :promise(acceptor, round, _)
       and round == old @round
-      and (old @proposal) is none {
+      and (old @request) is none {
     @promises.ballots.get(acceptor) is some(some(_))
-      and (result is some(:accept(_))) == (@promises.size() >= config.quorums.recovery)
+      and (result is some(:request(_))) == (@promises.size() >= config.quorums.recovery)
   }
 
   match message {
     :propose(command) => @on_propose(command)
     :promise(acceptor, round, last_vote) => @on_promise(acceptor, round, last_vote, config)
     :vote(acceptor, vote) => @on_vote(acceptor, vote, config)
-    :prepare(_) | :accept(_) => none
+    :prepare(_) | :request(_) => none
   }
 }
 
 fn Coordinator.on_propose(edit self, command: Command) -> Message? {
   @heard.add(command)
-  edit proposal = @proposal else return none
-  if is_fast(@round) or proposal.has(command) { return none }
-  proposal.add(command)
-  :accept(Ballot { round: @round, history: proposal })
+  edit request = @request else return none
+  if is_fast(@round) or request.has(command) { return none }
+  request.add(command)
+  :request(Ballot { round: @round, history: request })
 }
 
 fn Coordinator.on_promise(
@@ -242,7 +242,7 @@ fn Coordinator.on_promise(
   last_vote: Ballot,
   config: Config,
 ) -> Message? {
-  if round != @round or @proposal is not none { return none }
+  if round != @round or @request is not none { return none }
   _ = @promises.record(acceptor, last_vote)
   @heard = @heard.join(last_vote.history)
   if @promises.size() < config.quorums.recovery { return none }
@@ -250,8 +250,8 @@ fn Coordinator.on_promise(
   safe = safe_history(@promises, config)
   history = safe.join(@heard)
   proof appending_keeps_cover(@promises, safe, history, config.conflicts)
-  @proposal = history
-  :accept(Ballot { round, history })
+  @request = history
+  :request(Ballot { round, history })
 }
 
 fn Coordinator.on_vote(edit self, acceptor: Size, vote: Ballot, config: Config) -> Message? {
@@ -266,8 +266,8 @@ fn Coordinator.on_vote(edit self, acceptor: Size, vote: Ballot, config: Config) 
   }
 }
 
-// Repeats its last request, which makes the acceptors repeat their answers. But if a fast round is
-// stuck, it starts a recovery round, whose quorum is usually smaller.
+// Repeats its last prepare or request, which makes the acceptors repeat their answers. But if a
+// fast round is stuck, it starts a recovery round, whose quorum is usually smaller.
 pub fn Coordinator.on_timer(edit self, config: Config) -> Message {
   claim (old self).may_step(self, none, result, config)
   claim @round == old @round or @cause is :timeout(_)
@@ -284,12 +284,12 @@ pub fn Coordinator.on_timer(edit self, config: Config) -> Message {
       and holders((old @votes).histories(old @round), command) < config.quorums.fast
   }
 
-  history = @proposal else return :prepare(@round)
+  history = @request else return :prepare(@round)
   if is_fast(@round) and @overdue_command(config) is some(command) {
     return @begin_round(:timeout(command), config)
   }
 
-  :accept(Ballot { round: @round, history })
+  :request(Ballot { round: @round, history })
 }
 
 // Counts one more timer against the oldest command that lacks a quorum.
@@ -307,7 +307,7 @@ fn Coordinator.overdue_command(edit self, config: Config) -> Command? {
 fn Coordinator.begin_round(edit self, cause: Cause, config: Config) -> Message {
   @round += 1
   @cause = cause
-  @proposal = none
+  @request = none
   @promises = Tally.new(config)
   @ended_votes = replace(edit @votes, Tally.new(config))
   @wait = none

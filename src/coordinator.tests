@@ -36,9 +36,9 @@ test "a collision starts a recovery round, and a fast round follows it" {
   expect coordinator.receive(:promise(0, 1, ballot(0, [0, 1, 2])), config) is none
   expect coordinator.receive(:promise(1, 1, ballot(0, [1, 0, 3])), config) is none
   expect coordinator.receive(:promise(2, 1, ballot(0, [0, 1, 3])), config)
-    == :accept(ballot(1, [0, 1, 3, 2]))
+    == :request(ballot(1, [0, 1, 3, 2]))
   expect coordinator.receive(:promise(3, 1, ballot(0, [2])), config) is none
-  expect coordinator.receive(:propose(4), config) == :accept(ballot(1, [0, 1, 3, 2, 4]))
+  expect coordinator.receive(:propose(4), config) == :request(ballot(1, [0, 1, 3, 2, 4]))
 
   vote = ballot(1, [0, 1, 3, 2])
   for acceptor in 0..3 {
@@ -57,7 +57,7 @@ test "recovery also orders a command that only a promise has mentioned" {
   _ = coordinator.receive(:promise(0, 1, ballot(0, [2])), config)
   _ = coordinator.receive(:promise(1, 1, ballot(0, [3])), config)
   expect coordinator.receive(:promise(2, 1, ballot(0, [3, 0])), config)
-    == :accept(ballot(1, [3, 2, 0]))
+    == :request(ballot(1, [3, 2, 0]))
 }
 
 test "the timer repeats the last request, and gives up on a stuck fast round" {
@@ -68,7 +68,7 @@ test "the timer repeats the last request, and gives up on a stuck fast round" {
   }
 
   for _ in 0..5 {
-    expect coordinator.on_timer(config) == :accept(ballot(0, []))
+    expect coordinator.on_timer(config) == :request(ballot(0, []))
   }
 
   for acceptor in 0..3 {
@@ -76,7 +76,7 @@ test "the timer repeats the last request, and gives up on a stuck fast round" {
   }
 
   for _ in 0..2 {
-    expect coordinator.on_timer(config) == :accept(ballot(0, []))
+    expect coordinator.on_timer(config) == :request(ballot(0, []))
   }
 
   for _ in 0..5 { expect coordinator.on_timer(config) == :prepare(1) }
@@ -87,7 +87,7 @@ test "the timer repeats the last request, and gives up on a stuck fast round" {
   }
 
   for _ in 0..5 {
-    expect coordinator.on_timer(config) == :accept(ballot(1, [0, 2]))
+    expect coordinator.on_timer(config) == :request(ballot(1, [0, 2]))
   }
 }
 
@@ -99,7 +99,11 @@ test "each round waits for a recovery quorum's promises, and a recovery for the 
   expect coordinator.receive(:vote(1, ballot(0, [3, 2])), config) == :prepare(1)
   for acceptor in 0..recovery {
     reply = coordinator.receive(:promise(acceptor, 1, ballot(0, [2, 3])), config)
-    expect if acceptor + 1 < recovery { reply is none } else { reply == :accept(ballot(1, [2, 3])) }
+    expect if acceptor + 1 < recovery {
+      reply is none
+    } else {
+      reply == :request(ballot(1, [2, 3]))
+    }
   }
 
   for acceptor in 0..larger {
@@ -109,6 +113,10 @@ test "each round waits for a recovery quorum's promises, and a recovery for the 
 
   for acceptor in 0..recovery {
     reply = coordinator.receive(:promise(acceptor, 2, ballot(1, [2, 3])), config)
-    expect if acceptor + 1 < recovery { reply is none } else { reply == :accept(ballot(2, [2, 3])) }
+    expect if acceptor + 1 < recovery {
+      reply is none
+    } else {
+      reply == :request(ballot(2, [2, 3]))
+    }
   }
 }

@@ -204,7 +204,7 @@ fn Narrator.collisions(self, one: Size) -> List<Reason> {
 }
 
 fn Narrator.is_preparing(self) -> Bool {
-  @round > 0 and not @sent.any(message => message is :accept(asked) and asked.round == @round)
+  @round > 0 and not @sent.any(message => message is :request(request) and request.round == @round)
 }
 
 fn Narrator.hear(edit self, commands: [Command]) {
@@ -325,10 +325,10 @@ fn Narrator.sends(self, message: Message) -> Wordings {
     :vote(acceptor, vote) if vote != ballot(0, []) => [
       "  A{acceptor + 1} accepts {spelled(vote.history.commands)} in round {vote.round}",
     ]
-    :accept(asked) if asked != ballot(0, []) => {
-      line = "C asks for {spelled(asked.history.commands)} in {round_name(asked.round)}"
+    :request(request) if request != ballot(0, []) => {
+      line = "C asks for {spelled(request.history.commands)} in {round_name(request.round)}"
       if not (@explains and @is_preparing()) { return [line] }
-      [@with_working(line, @request_working(asked.history.commands))]
+      [@with_working(line, @request_working(request.history.commands))]
     }
     else => []
   }
@@ -344,7 +344,7 @@ pub fn Narrator.watch(edit self, move: Move) -> List<Wordings> {
     :deliver(id, :coordinator) => {
       reasons = @reasons(@sent[id])
       if @is_preparing() {
-        asks = move.sent is [:accept(_)]
+        asks = move.sent is [:request(_)]
         expect asks == (@promises.count(held => held is not none) == @quorums.recovery)
       }
 

@@ -51,7 +51,7 @@ fn describe(event: Event, names: [Text]) -> Text {
     :accepted(acceptor, vote) =>
       "  A{acceptor + 1} accepts {spell(vote.history, names)} in round {vote.round}"
     :began(round, cause) => "C {explain(cause, names)}, and prepares {name_round(round)}"
-    :ordered(ballot) => "C asks for {spell(ballot.history, names)} in {name_round(ballot.round)}"
+    :requested(ballot) => "C asks for {spell(ballot.history, names)} in {name_round(ballot.round)}"
     :learned(learner, _, before, prefixes, after) =>
       "    L{learner + 1} learns {derive(before, prefixes, after, names)}"
   }
@@ -107,7 +107,7 @@ fn show_working(event: Event, held: Tally, config: Config, names: [Text]) -> Lis
       listed = if voters.is_empty() { Text("none") } else { voters.join(" ") }
       ["votes for {names[command]}: {listed}, and it needs {config.quorums.fast}"]
     }
-    :ordered(request) => show_request(request.history, held, config, names)
+    :requested(request) => show_request(request.history, held, config, names)
     :proposed(_) | :accepted(_, _) | :began(_, :start | :recovered) => []
   }
 }

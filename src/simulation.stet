@@ -33,7 +33,7 @@ pub type Event =
   | proposed(Command)
   | accepted(acceptor: Size, vote: Ballot)
   | began(round: Round, cause: Cause)
-  | ordered(Ballot)
+  | requested(Ballot)
   | learned(learner: Size, round: Round, before: History, prefixes: List<History>, after: History)
 
 pub data Entry {
@@ -51,7 +51,7 @@ pub spec fn Entry.is_founded(self, cluster: Cluster) -> Bool {
       and every prefix in prefixes { held.is_quorums_meet(prefix, round, config) }
     :began(round, cause) =>
       cluster.world().has_votes(held) and cause.is_shown_by(held, round - 1, config)
-    :ordered(request) => cluster.world().has_promises(request.round, held)
+    :requested(request) => cluster.world().has_promises(request.round, held)
       and held.size() >= config.quorums.recovery
       and is_orderly(held, held.latest_round(), config.conflicts)
       and if safe_history(held, config) returns kept {
@@ -70,7 +70,7 @@ pub proof fn keeping_extends_learning(
   prefix: History,
 ) {
   require asking.is_founded(cluster), learning.is_founded(cluster), learning.held is not none
-  claim if asking.event is :ordered(request)
+  claim if asking.event is :requested(request)
       and asking.held is some(promises)
       and learning.event is :learned(_, round, _, prefixes, _)
       and prefixes.has(prefix)
@@ -78,7 +78,7 @@ pub proof fn keeping_extends_learning(
     prefix.is_prefix_of(safe_history(promises, cluster.config), cluster.config.conflicts)
   }
 
-  (:ordered(request), some(promises)) = (asking.event, asking.held) else return
+  (:requested(request), some(promises)) = (asking.event, asking.held) else return
   (:learned(_, round, _, prefixes, _), some(votes)) = (learning.event, learning.held) else return
   if prefixes.has(prefix) and round < request.round {
     keeping_loses_nothing(cluster, request.round, promises, round, votes, prefix)
@@ -231,7 +231,7 @@ fn Simulation.recipients(self, id: MessageId) -> List<Node> {
   learners = List.filled_by(@settings.learners, learner => Node.learner(learner))
   match @cluster.sent[id] {
     :propose(_) => acceptors + [Node.coordinator]
-    :prepare(_) | :accept(_) => acceptors
+    :prepare(_) | :request(_) => acceptors
     :promise(_, _, _) => [Node.coordinator]
     :vote(_, _) => learners + [Node.coordinator]
   }
@@ -279,19 +279,19 @@ fn Simulation.deliver_to_acceptor(edit self, id: MessageId, acceptor: Size) {
 }
 
 fn Simulation.deliver_to_coordinator(edit self, id: MessageId) {
-  (round, proposal) = (@cluster.coordinator.round, @cluster.coordinator.proposal)
+  (round, last_request) = (@cluster.coordinator.round, @cluster.coordinator.request)
   @cluster.deliver_to_coordinator(id)
   if @cluster.coordinator.round != round {
     @note_new_round()
-  } else if @cluster.coordinator.proposal is some(history) and history != proposal {
+  } else if @cluster.coordinator.request is some(history) and history != last_request {
     // A round's later requests only append to its first.
-    held = if proposal is none { @snapshot(@cluster.coordinator.promises) } else { none }
+    held = if last_request is none { @snapshot(@cluster.coordinator.promises) } else { none }
     proof @cluster.world().promises_are_orderly(
       round,
       @cluster.coordinator.promises,
       @cluster.coordinator.promises.latest_round(),
     )
-    @note(:ordered(Ballot { round, history }), held)
+    @note(:requested(Ballot { round, history }), held)
   }
 }
 

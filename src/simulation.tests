@@ -109,7 +109,7 @@ pub fn moves_of(given: Problem, settings: Settings) -> List<Move> {
 
 fn addressees(message: Message, settings: Settings) -> List<Node> {
   var nodes = List<Node>()
-  if message is :propose(_) | :prepare(_) | :accept(_) {
+  if message is :propose(_) | :prepare(_) | :request(_) {
     for at in 0..settings.acceptors { nodes.push(:acceptor(at)) }
   }
 

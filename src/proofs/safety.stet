@@ -50,7 +50,7 @@ pub spec fn World.is_safe(self, round: Round, history: History) -> Bool {
 
 // A vote has to be safe, and in a recovery round it has to be one that the coordinator asked for.
 pub spec fn World.is_sound(self, vote: Ballot) -> Bool {
-  @is_safe(vote.round, vote.history) and (is_fast(vote.round) or @sent.has(:accept(vote)))
+  @is_safe(vote.round, vote.history) and (is_fast(vote.round) or @sent.has(:request(vote)))
 }
 
 pub spec fn World.is_decided(self, first: Command, second: Command) -> Bool {
@@ -67,7 +67,7 @@ pub spec fn World.is_true(self, message: Message) -> Bool {
       and @is_safe(vote.round, vote.history)
     :promise(id, round, last_vote) =>
       id < @acceptors.size and round <= @acceptors[id].promised and @is_sound(last_vote)
-    :accept(ballot) => @is_safe(ballot.round, ballot.history)
+    :request(ballot) => @is_safe(ballot.round, ballot.history)
     :propose(_) | :prepare(_) => true
   }
 }
@@ -77,7 +77,7 @@ pub spec fn World.is_true(self, message: Message) -> Bool {
 pub spec fn fit_together(one: Message, other: Message) -> Bool {
   match (one, other) {
     (:vote(id, a), :vote(same, b)) if id == same => a.leads_to(b) or b.leads_to(a)
-    (:accept(a), :accept(b)) => a.leads_to(b) or b.leads_to(a)
+    (:request(a), :request(b)) => a.leads_to(b) or b.leads_to(a)
     (:vote(id, vote), :promise(same, round, last_vote)) if id == same =>
       vote.round >= round or vote.leads_to(last_vote)
     else => true
@@ -108,11 +108,11 @@ pub spec fn World.has_promises(self, round: Round, promises: Tally) -> Bool {
 pub spec fn World.explains_coordinator(self, coordinator: Coordinator) -> Bool {
   @has_promises(coordinator.round, coordinator.promises)
     and @has_votes(coordinator.votes)
-    and (if coordinator.proposal is some(history) { @is_safe(coordinator.round, history) })
+    and (if coordinator.request is some(history) { @is_safe(coordinator.round, history) })
     and every message in @sent {
-      if message is :accept(ballot) and ballot.round >= coordinator.round {
+      if message is :request(ballot) and ballot.round >= coordinator.round {
         ballot.round == coordinator.round
-          and coordinator.proposal is some(history)
+          and coordinator.request is some(history)
           and ballot.history.commands.is_prefix_of(history.commands)
       }
     }

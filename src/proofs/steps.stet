@@ -121,8 +121,8 @@ proof fn next_coordinator_is_explained(
   require coordinator.may_step(next, message, reply, world.config)
   claim world.explains_coordinator(next)
 
-  if next.proposal is some(history) {
-    if coordinator.proposal is some(shorter) {
+  if next.request is some(history) {
+    if coordinator.request is some(shorter) {
       world.appending_is_safe(next.round, shorter, history)
     } else {
       world.covering_is_safe(next.round, next.promises, history)
