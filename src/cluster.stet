@@ -2,7 +2,7 @@
 // any sent message to any node, at any time and any number of times, but it can't make one up.
 import ./acceptor { Acceptor }
 import ./ballots { Config, Round, Tally, extends, is_fast }
-import ./coordinator { Coordinator, safe_history }
+import ./coordinator { Coordinator, kept_history }
 import ./history { Command, Conflicts, History, prefixes_are_swaps_and_appends, prefixes_join_to }
 import ./learner { Learner }
 import ./messages { Message }
@@ -169,13 +169,13 @@ pub proof fn keeping_loses_nothing(
     votes.is_quorums_meet(prefix, earlier, config),
     earlier < round
 
-  claim prefix.is_prefix_of(safe_history(promises, config), config.conflicts)
+  claim prefix.is_prefix_of(kept_history(promises, config), config.conflicts)
 
-  cluster.world().covering_is_safe(round, promises, safe_history(promises, config))
+  cluster.world().covering_is_safe(round, promises, kept_history(promises, config))
   steps.safe_extends_chosen(
     cluster.world(),
     round,
-    safe_history(promises, config),
+    kept_history(promises, config),
     earlier,
     votes,
     prefix,
@@ -221,7 +221,7 @@ pub fn Cluster.deliver_to_coordinator(edit self, id: MessageId) {
   // A round's first request follows enough promises, and begins with what it keeps of them.
   claim if (old @coordinator).request is none and @coordinator.request is some(first) {
     @coordinator.promises.size() >= @config.quorums.recovery
-      and safe_history(@coordinator.promises, @config).commands.is_prefix_of(first.commands)
+      and kept_history(@coordinator.promises, @config).commands.is_prefix_of(first.commands)
   }
 
   spec before = world_of(@config, @acceptors, @sent)

@@ -208,7 +208,7 @@ pub fn Coordinator.receive(edit self, message: Message, config: Config) -> Messa
 
   // A round's first request begins with what it keeps from the promises.
   claim if (old @request) is none and @request is some(first) {
-    safe_history(@promises, config).commands.is_prefix_of(first.commands)
+    kept_history(@promises, config).commands.is_prefix_of(first.commands)
   }
 
   // It keeps each promise until it has a recovery quorum's, and then asks for a history at once.
@@ -247,9 +247,9 @@ fn Coordinator.on_promise(
   @heard = @heard.join(last_vote.history)
   if @promises.size() < config.quorums.recovery { return none }
 
-  safe = safe_history(@promises, config)
-  history = safe.join(@heard)
-  proof appending_keeps_cover(@promises, safe, history, config.conflicts)
+  kept = kept_history(@promises, config)
+  history = kept.join(@heard)
+  proof appending_keeps_cover(@promises, kept, history, config.conflicts)
   @request = history
   :request(Ballot { round, history })
 }
@@ -337,14 +337,14 @@ fn find_collision(acceptor: Size, vote: Ballot, votes: Tally, config: Config) ->
   none
 }
 
-// Given the last votes of a recovery quorum, returns a history that extends all that any earlier
-// round has chosen, or may yet choose. Lamport calls such a history "proved safe".
+// What the coordinator keeps of a recovery quorum's promises. It extends all that any earlier round
+// has chosen, or may yet choose, which Lamport calls being "proved safe".
 //
 // Only the latest round of those votes matters, since they extend what was chosen before it. If it
 // was a recovery round, they're compatible, and all are kept. If it was fast, they may not be, but
 // whatever it chose is shared by most of them, and any two things that most of them share are
 // compatible.
-pub fn safe_history(promises: Tally, config: Config) -> History {
+pub fn kept_history(promises: Tally, config: Config) -> History {
   claim is_covered(promises, result, config.conflicts)
   claim if is_orderly(promises, promises.latest_round(), config.conflicts) {
     is_supported(promises, result, config.conflicts)
@@ -356,31 +356,31 @@ pub fn safe_history(promises: Tally, config: Config) -> History {
 
   round = promises.latest_round()
   needed = needed_support(promises, round)
-  var safe = History.empty()
+  var kept = History.empty()
   for at, known in promises.ballots {
-    invariant is_backed(promises, round, safe, config.conflicts)
+    invariant is_backed(promises, round, kept, config.conflicts)
 
     // Nothing is kept unless enough votes share it.
     invariant every command: Command {
-      if safe.has(command) { is_shared(promises, round, command, config.conflicts) }
+      if kept.has(command) { is_shared(promises, round, command, config.conflicts) }
     }
 
     // The pieces are compatible, so each join keeps all that came before.
     invariant if is_orderly(promises, round, config.conflicts) {
-      every i in 0..at { keeps_shared(promises, round, i, safe, config.conflicts) }
+      every i in 0..at { keeps_shared(promises, round, i, kept, config.conflicts) }
     }
 
     if known is some(vote) and vote.round == round {
       shared = promises.shared_prefix(vote, needed, config.conflicts)
-      joined = safe.join(shared)
-      proof joining_keeps_shared(promises, at, vote, safe, shared, joined, config.conflicts)
-      safe = joined
+      joined = kept.join(shared)
+      proof joining_keeps_shared(promises, at, vote, kept, shared, joined, config.conflicts)
+      kept = joined
     }
   }
 
-  proof all_shared_is_covered(promises, round, safe, config.conflicts)
-  proof only_shared_is_kept(promises, safe, config.conflicts)
-  safe
+  proof all_shared_is_covered(promises, round, kept, config.conflicts)
+  proof only_shared_is_kept(promises, kept, config.conflicts)
+  kept
 }
 
 pub fn needed_support(promises: Tally, round: Round) -> Int {

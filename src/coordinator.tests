@@ -4,24 +4,24 @@ import ./quorums { Quorums }
 // Commands 0 and 1 commute. A recovery quorum is three acceptors, and a fast quorum four.
 fn five_acceptors() -> Config { Model { commuting: [(0, 1)] }.config(5) }
 
-fn safe_after(last_votes: [Ballot]) -> List<Command> {
+fn kept_after(last_votes: [Ballot]) -> List<Command> {
   var promises = Tally.new(five_acceptors())
   for acceptor, vote in last_votes { _ = promises.record(acceptor, vote) }
-  safe_history(promises, five_acceptors()).commands
+  kept_history(promises, five_acceptors()).commands
 }
 
 test "recovery keeps what a fast quorum may have chosen" {
-  expect safe_after([ballot(0, [3, 2]), ballot(0, [2, 3]), ballot(0, [2, 3])]) == [2, 3]
-  expect safe_after([ballot(0, [2]), ballot(0, [3]), ballot(0, [])]) == []
+  expect kept_after([ballot(0, [3, 2]), ballot(0, [2, 3]), ballot(0, [2, 3])]) == [2, 3]
+  expect kept_after([ballot(0, [2]), ballot(0, [3]), ballot(0, [])]) == []
 
   // Different quorums may have chosen 0 and 1.
-  expect safe_after([ballot(0, [0, 2]), ballot(0, [1, 3]), ballot(0, [1, 0])]) == [0, 1]
+  expect kept_after([ballot(0, [0, 2]), ballot(0, [1, 3]), ballot(0, [1, 0])]) == [0, 1]
 }
 
 test "recovery follows the latest round, even if one acceptor alone reports it" {
-  expect safe_after([ballot(0, [2, 3]), ballot(0, [2, 3]), ballot(1, [3, 2])]) == [3, 2]
-  expect safe_after([ballot(1, [3]), ballot(1, [3]), ballot(2, [3, 2])]) == [3, 2]
-  expect safe_after([ballot(1, [3]), ballot(1, [3]), ballot(1, [3, 2])]) == [3, 2]
+  expect kept_after([ballot(0, [2, 3]), ballot(0, [2, 3]), ballot(1, [3, 2])]) == [3, 2]
+  expect kept_after([ballot(1, [3]), ballot(1, [3]), ballot(2, [3, 2])]) == [3, 2]
+  expect kept_after([ballot(1, [3]), ballot(1, [3]), ballot(1, [3, 2])]) == [3, 2]
 }
 
 test "a collision starts a recovery round, and a fast round follows it" {

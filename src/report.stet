@@ -1,7 +1,7 @@
 // Puts a run into words. Acceptors are A1, A2 and so on, learners are L1, L2 and so on, and the
 // coordinator is C.
 import ./ballots { Config, Round, Tally, is_fast }
-import ./coordinator { Cause, needed_support, safe_history }
+import ./coordinator { Cause, needed_support, kept_history }
 import ./diagram
 import ./history { Command, History }
 import ./simulation { Event, Run }
@@ -121,7 +121,7 @@ fn show_request(request: History, promises: Tally, config: Config, names: [Text]
     lines.push("A{acceptor + 1} promised, with {history} from round {vote.round}")
   }
 
-  kept = safe_history(promises, config)
+  kept = kept_history(promises, config)
   meets = working.kept_meets(promises, kept, config.conflicts)
   var equation = spell(kept, names)
   if meets.size >= 2 {

@@ -3,7 +3,7 @@
 import random
 import ./ballots { Ballot, Config, Round, Tally }
 import ./cluster { Cluster, MessageId, keeping_loses_nothing, only_grow }
-import ./coordinator { Cause, is_orderly, safe_history }
+import ./coordinator { Cause, is_orderly, kept_history }
 import ./history { Command, Conflicts, History }
 import ./problem { Problem }
 import ./quorums { Quorums }
@@ -54,7 +54,7 @@ pub spec fn Entry.is_founded(self, cluster: Cluster) -> Bool {
     :requested(request) => cluster.world().has_promises(request.round, held)
       and held.size() >= config.quorums.recovery
       and is_orderly(held, held.latest_round(), config.conflicts)
-      and if safe_history(held, config) returns kept {
+      and if kept_history(held, config) returns kept {
         kept.commands.is_prefix_of(request.history.commands)
       }
     :proposed(_) | :accepted(_, _) => false
@@ -75,7 +75,7 @@ pub proof fn keeping_extends_learning(
       and learning.event is :learned(_, round, _, prefixes, _)
       and prefixes.has(prefix)
       and round < request.round {
-    prefix.is_prefix_of(safe_history(promises, cluster.config), cluster.config.conflicts)
+    prefix.is_prefix_of(kept_history(promises, cluster.config), cluster.config.conflicts)
   }
 
   (:requested(request), some(promises)) = (asking.event, asking.held) else return

@@ -154,7 +154,7 @@ pub fn kept_meets(promises: Tally, kept: History, conflicts: Conflicts) -> List<
   meets
 }
 
-// Whether the history has just what enough of the latest promised votes share, as `safe_history`'s
+// Whether the history has just what enough of the latest promised votes share, as `kept_history`'s
 // does.
 pub spec fn is_kept(promises: Tally, history: History, conflicts: Conflicts) -> Bool {
   is_orderly(promises, promises.latest_round(), conflicts)

@@ -1,4 +1,4 @@
-import ./coordinator { safe_history }
+import ./coordinator { kept_history }
 import ./model { Model, ballot }
 
 // Commands 0, 1 and 2 commute. Returns each meet's prefix and acceptors.
@@ -6,7 +6,7 @@ fn meets_after(last_votes: [(Size, Ballot)]) -> List<(List<Command>, List<Size>)
   config = Model { commuting: [(0, 1), (0, 2), (1, 2)] }.config(12)
   var promises = Tally.new(config)
   for (acceptor, vote) in last_votes { _ = promises.record(acceptor, vote) }
-  kept_meets(promises, safe_history(promises, config), config.conflicts)
+  kept_meets(promises, kept_history(promises, config), config.conflicts)
     .map(meet => (copy meet.prefix.commands, copy meet.acceptors))
 }
 

@@ -1,4 +1,4 @@
-// Why `safe_history` loses nothing: all the prefixes that it joins are compatible.
+// Why `kept_history` loses nothing: all the prefixes that it joins are compatible.
 part of coordinator
 
 spec fn orders(known: Ballot?, round: Round, first: Command, second: Command) -> Bool {
@@ -62,22 +62,22 @@ proof fn joining_keeps_shared(
   promises: Tally,
   acceptor: Size,
   vote: Ballot,
-  safe: History,
+  kept: History,
   shared: History,
   joined: History,
   conflicts: Conflicts,
 ) {
   require acceptor < promises.ballots.size, promises.ballots[acceptor] == vote
-  require is_backed(promises, vote.round, safe, conflicts)
+  require is_backed(promises, vote.round, kept, conflicts)
   require shared == promises.shared_prefix(vote, needed_support(promises, vote.round), conflicts)
-  require joined == safe.join(shared)
+  require joined == kept.join(shared)
   claim is_backed(promises, vote.round, joined, conflicts)
   claim if is_orderly(promises, vote.round, conflicts) {
     keeps_shared(promises, vote.round, acceptor, joined, conflicts)
   }
 
   claim every i in 0..acceptor {
-    if keeps_shared(promises, vote.round, i, safe, conflicts) {
+    if keeps_shared(promises, vote.round, i, kept, conflicts) {
       keeps_shared(promises, vote.round, i, joined, conflicts)
     }
   }
@@ -100,14 +100,14 @@ proof fn joining_keeps_shared(
 
   prove every past: History {
     every command: Command {
-      if past.agrees_on(safe, command, conflicts) { past.agrees_on(joined, command, conflicts) }
+      if past.agrees_on(kept, command, conflicts) { past.agrees_on(joined, command, conflicts) }
     }
   } by {
-    agreement_lasts(past, safe, joined, command, conflicts)
+    agreement_lasts(past, kept, joined, command, conflicts)
   }
 
   if is_orderly(promises, vote.round, conflicts) {
-    backed_are_compatible(promises, vote.round, safe, shared, conflicts)
+    backed_are_compatible(promises, vote.round, kept, shared, conflicts)
     prove shared.is_prefix_of(joined, conflicts)
     prove every command: Command {
       if shared.has(command) { vote.history.agrees_on(joined, command, conflicts) }
@@ -118,9 +118,9 @@ proof fn joining_keeps_shared(
 }
 
 // Any past that has enough support is that of one of its supporters, whose vote has been joined.
-proof fn all_shared_is_covered(promises: Tally, round: Round, safe: History, conflicts: Conflicts) {
+proof fn all_shared_is_covered(promises: Tally, round: Round, kept: History, conflicts: Conflicts) {
   require if is_orderly(promises, round, conflicts) {
-    every i in 0..promises.ballots.size { keeps_shared(promises, round, i, safe, conflicts) }
+    every i in 0..promises.ballots.size { keeps_shared(promises, round, i, kept, conflicts) }
   }
 
   claim every past: Ballot {
@@ -128,11 +128,11 @@ proof fn all_shared_is_covered(promises: Tally, round: Round, safe: History, con
       if past.round == round
           and is_orderly(promises, round, conflicts)
           and promises.support(past, command, conflicts) >= needed_support(promises, round) {
-        past.history.agrees_on(safe, command, conflicts)
+        past.history.agrees_on(kept, command, conflicts)
       }
     }
   } by {
-    supported_is_kept(promises, past, command, safe, conflicts)
+    supported_is_kept(promises, past, command, kept, conflicts)
   }
 }
 
@@ -140,15 +140,15 @@ proof fn supported_is_kept(
   promises: Tally,
   past: Ballot,
   command: Command,
-  safe: History,
+  kept: History,
   conflicts: Conflicts,
 ) {
   require every i in 0..promises.ballots.size {
-    keeps_shared(promises, past.round, i, safe, conflicts)
+    keeps_shared(promises, past.round, i, kept, conflicts)
   }
 
   require promises.support(past, command, conflicts) >= needed_support(promises, past.round)
-  claim past.history.agrees_on(safe, command, conflicts)
+  claim past.history.agrees_on(kept, command, conflicts)
 
   supporter = promises.ballots.find_where(
     known => known is some(vote) and vote.supports(past, command, conflicts)
@@ -174,19 +174,19 @@ proof fn supported_is_kept(
 
 proof fn appending_keeps_cover(
   promises: Tally,
-  safe: History,
+  kept: History,
   longer: History,
   conflicts: Conflicts,
 ) {
-  require is_covered(promises, safe, conflicts), safe.is_prefix_of(longer, conflicts)
+  require is_covered(promises, kept, conflicts), kept.is_prefix_of(longer, conflicts)
   claim is_covered(promises, longer, conflicts)
 
   prove every past: History {
     every command: Command {
-      if past.agrees_on(safe, command, conflicts) { past.agrees_on(longer, command, conflicts) }
+      if past.agrees_on(kept, command, conflicts) { past.agrees_on(longer, command, conflicts) }
     }
   } by {
-    agreement_lasts(past, safe, longer, command, conflicts)
+    agreement_lasts(past, kept, longer, command, conflicts)
   }
 }
 
@@ -199,25 +199,25 @@ spec fn is_shared(promises: Tally, round: Round, command: Command, conflicts: Co
 }
 
 // A command is kept with the very past that it's shared with.
-proof fn only_shared_is_kept(promises: Tally, safe: History, conflicts: Conflicts) {
+proof fn only_shared_is_kept(promises: Tally, kept: History, conflicts: Conflicts) {
   spec round = promises.latest_round()
 
-  require is_covered(promises, safe, conflicts)
+  require is_covered(promises, kept, conflicts)
   require every command: Command {
-    if safe.has(command) { is_shared(promises, round, command, conflicts) }
+    if kept.has(command) { is_shared(promises, round, command, conflicts) }
   }
 
-  claim if is_orderly(promises, round, conflicts) { is_supported(promises, safe, conflicts) }
+  claim if is_orderly(promises, round, conflicts) { is_supported(promises, kept, conflicts) }
 
-  spec kept = Ballot { round, history: safe }
+  spec ballot = Ballot { round, history: kept }
   prove every past: Ballot {
     every command: Command {
-      if kept.supports(past, command, conflicts) {
-        promises.support(past, command, conflicts) <= promises.support(kept, command, conflicts)
+      if ballot.supports(past, command, conflicts) {
+        promises.support(past, command, conflicts) <= promises.support(ballot, command, conflicts)
       }
     }
   } by {
-    support_is_shared(promises, past, kept, command, conflicts)
+    support_is_shared(promises, past, ballot, command, conflicts)
   }
 }
 

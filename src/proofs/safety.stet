@@ -188,7 +188,7 @@ proof fn growing_is_compatible(config: Config) {
   }
 }
 
-// The heart of recovery: what the coordinator picks from a recovery quorum's promises is safe.
+// The heart of recovery: what the coordinator keeps of a recovery quorum's promises is safe.
 pub proof fn World.covering_is_safe(self, round: Round, promises: Tally, history: History) {
   require @is_consistent(), @has_promises(round, promises)
   require promises.size() >= @config.quorums.recovery,
