@@ -61,9 +61,9 @@ pub type Cluster {
   }
   // Paxos's invariant, which holds whatever the network does.
   claim world_of(@config, @acceptors, @sent).is_consistent()
-  claim world_of(@config, @acceptors, @sent).explains_coordinator(@coordinator)
+  claim world_of(@config, @acceptors, @sent).accounts_for_coordinator(@coordinator)
   claim every learner in @learners {
-    world_of(@config, @acceptors, @sent).explains_learner(learner)
+    world_of(@config, @acceptors, @sent).accounts_for_learner(learner)
   }
   claim every learner in @learners { learner.is_up_to_date(@config) }
 

@@ -60,7 +60,7 @@ fn describe(bad: BadSize, acceptor_count: Int) -> LogLine {
 
 // Only points to --retries if nothing else stood in the way. Round 0 is the one round that needs no
 // recovery quorum, and C leaves it by preparing a recovery round.
-fn explain_giving_up(settings: Settings, last_round: Round) -> Text {
+fn describe_giving_up(settings: Settings, last_round: Round) -> Text {
   gave_up = "gave up before every command was learned"
   up = Int(settings.acceptors) - settings.down
   Quorums { fast, recovery } = settings.quorums
@@ -100,16 +100,16 @@ fn main() -> u8 {
   run = simulation.run(given, settings)
   io.with_stdout(add => {
     if not options.quiet {
-      report.tell_story(run, given.names, options.steps, text => add(text))
+      report.print_story(run, given.names, options.steps, text => add(text))
     }
 
-    report.show_outcome(run, given.names, text => add(text))
+    report.print_outcome(run, given.names, text => add(text))
   }) catch e {
     return report_error(3, "the output is incomplete: {e.text()}")
   }
 
   if run.cluster.learners.any(learner => learner.learned.size() < given.names.size) {
-    return report_error(1, explain_giving_up(settings, run.cluster.coordinator.round))
+    return report_error(1, describe_giving_up(settings, run.cluster.coordinator.round))
   }
 
   0

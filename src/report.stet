@@ -9,15 +9,15 @@ import ./working { Meet }
 
 // What each node did, a line at a time, with any working that the run kept the ballots for, and a
 // diagram at each step of learning if `draws_steps`.
-pub fn tell_story<E>(run: Run, names: [Text], draws_steps: Bool, print: fn(Str) fails E) {
+pub fn print_story<E>(run: Run, names: [Text], draws_steps: Bool, print: fn(Str) fails E) {
   config = run.cluster.config
   noun = if config.acceptor_count == 1 { "acceptor" } else { "acceptors" }
   print("Of {config.acceptor_count} {noun}, a fast round needs ")
   print("{config.quorums.fast} and a recovery round needs {config.quorums.recovery}.\n\ntick\n")
   for entry in run.story {
-    print("{"{entry.tick}".pad_start(4)}  {describe(entry.event, names)}\n")
+    print("{"{entry.tick}".pad_start(4)}  {describe_event(entry.event, names)}\n")
     if entry.held is some(held) {
-      print(indented(show_working(entry.event, held, config, names).join("\n"), 12))
+      print(indented(working_lines(entry.event, held, config, names).join("\n"), 12))
     }
 
     if draws_steps and entry.event is :learned(_, _, _, _, history) {
@@ -29,7 +29,7 @@ pub fn tell_story<E>(run: Run, names: [Text], draws_steps: Bool, print: fn(Str) 
 }
 
 // Each learned history as a diagram, and how the rounds went.
-pub fn show_outcome<E>(run: Run, names: [Text], print: fn(Str) fails E) {
+pub fn print_outcome<E>(run: Run, names: [Text], print: fn(Str) fails E) {
   for at, learner in run.cluster.learners {
     print("L{at + 1} learned {spell(learner.learned, names)}\n\n")
     picture = diagram.draw(learner.learned, run.cluster.config.conflicts, names)
@@ -45,12 +45,12 @@ fn indented(text: Str, width: Size) -> Text {
   text.lines().map(line => if line.is_empty() { Text("\n") } else { "{margin}{line}\n" }).join("")
 }
 
-fn describe(event: Event, names: [Text]) -> Text {
+fn describe_event(event: Event, names: [Text]) -> Text {
   match event {
     :proposed(command) => "a client proposes {names[command]}"
     :accepted(acceptor, vote) =>
       "  A{acceptor + 1} accepts {spell(vote.history, names)} in round {vote.round}"
-    :began(round, cause) => "C {explain(cause, names)}, and prepares {name_round(round)}"
+    :began(round, cause) => "C {describe_cause(cause, names)}, and prepares {name_round(round)}"
     :requested(ballot) => "C asks for {spell(ballot.history, names)} in {name_round(ballot.round)}"
     :learned(learner, _, before, prefixes, after) =>
       "    L{learner + 1} learns {derive(before, prefixes, after, names)}"
@@ -74,7 +74,7 @@ fn is_one_prefix(prefixes: [History], learned: History) -> Bool {
   prefixes is [only] and only.size() == learned.size()
 }
 
-fn explain(cause: Cause, names: [Text]) -> Text {
+fn describe_cause(cause: Cause, names: [Text]) -> Text {
   match cause {
     :start => "starts"
     :collision(one, other, clash) => {
@@ -87,7 +87,7 @@ fn explain(cause: Cause, names: [Text]) -> Text {
 }
 
 // The lines that go under an event, given the votes or promises that its node acted on.
-fn show_working(event: Event, held: Tally, config: Config, names: [Text]) -> List<Text> {
+fn working_lines(event: Event, held: Tally, config: Config, names: [Text]) -> List<Text> {
   match event {
     :learned(_, round, _, prefixes, after) => {
       told: List<History> = if is_one_prefix(prefixes, after) { [after] } else { prefixes }
@@ -98,8 +98,8 @@ fn show_working(event: Event, held: Tally, config: Config, names: [Text]) -> Lis
     :began(round, :collision(one, other, clash)) => {
       meet = working.pairs_meet(held, one, other, round - 1, config.conflicts)
       votes = held.histories(round - 1)
-      ones = show_order(one, votes[one], clash.first, clash.second, names)
-      others = show_order(other, votes[other], clash.second, clash.first, names)
+      ones = describe_order(one, votes[one], clash.first, clash.second, names)
+      others = describe_order(other, votes[other], clash.second, clash.first, names)
       [meet_line(meet, held, names), "no join: {ones}, and {others}"]
     }
     :began(round, :timeout(command)) => {
@@ -107,13 +107,13 @@ fn show_working(event: Event, held: Tally, config: Config, names: [Text]) -> Lis
       listed = if voters.is_empty() { Text("none") } else { voters.join(" ") }
       ["votes for {names[command]}: {listed}, and it needs {config.quorums.fast}"]
     }
-    :requested(request) => show_request(request.history, held, config, names)
+    :requested(request) => request_lines(request.history, held, config, names)
     :proposed(_) | :accepted(_, _) | :began(_, :start | :recovered) => []
   }
 }
 
 // How a round's first request follows from the promises.
-fn show_request(request: History, promises: Tally, config: Config, names: [Text]) -> List<Text> {
+fn request_lines(request: History, promises: Tally, config: Config, names: [Text]) -> List<Text> {
   var lines = List<Text>()
   for acceptor, known in promises.ballots {
     vote = known else continue
@@ -138,7 +138,7 @@ fn show_request(request: History, promises: Tally, config: Config, names: [Text]
   lines
 }
 
-fn show_order(
+fn describe_order(
   acceptor: Size,
   vote: History,
   first: Command,

@@ -14,7 +14,7 @@ fn check_story(model: Model, settings: Settings) -> List<Text> {
   var narrator = Narrator.new(model, settings)
   var expected = List<Wordings>(), story = ""
   for move in moves_of(given, settings) { expected.append(narrator.watch(move)) }
-  tell_story(run(given, settings), given.names, false, text => story.add(text))
+  print_story(run(given, settings), given.names, false, text => story.add(text))
   (heading, some(told)) = story.cut_text("\ntick\n") else panic("the story has no heading")
   Quorums { fast, recovery } = settings.quorums
   expect heading.ends_with(", a fast round needs {fast} and a recovery round needs {recovery}.\n")

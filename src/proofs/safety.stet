@@ -105,7 +105,8 @@ pub spec fn World.has_promises(self, round: Round, promises: Tally) -> Bool {
   }
 }
 
-pub spec fn World.explains_coordinator(self, coordinator: Coordinator) -> Bool {
+// Whether the ballots that it holds were really sent, and its request is safe and is the latest.
+pub spec fn World.accounts_for_coordinator(self, coordinator: Coordinator) -> Bool {
   @has_promises(coordinator.round, coordinator.promises)
     and @has_votes(coordinator.votes)
     and (if coordinator.request is some(history) { @is_safe(coordinator.round, history) })
@@ -118,7 +119,8 @@ pub spec fn World.explains_coordinator(self, coordinator: Coordinator) -> Bool {
     }
 }
 
-pub spec fn World.explains_learner(self, learner: Learner) -> Bool {
+// Whether the votes that it holds were really sent, and each order that it has learned was chosen.
+pub spec fn World.accounts_for_learner(self, learner: Learner) -> Bool {
   @has_votes(learner.votes) and every a: Command {
     every b: Command {
       if @config.conflicts.between(a, b) and learner.learned.precedes(a, b) { @is_decided(a, b) }

@@ -35,7 +35,7 @@ proof fn facts_last(before: World, after: World, reply: Message?) {
   }
 
   claim every learner: Learner {
-    if before.explains_learner(learner) { after.explains_learner(learner) }
+    if before.accounts_for_learner(learner) { after.accounts_for_learner(learner) }
   }
 
   prove every past: Ballot {
@@ -57,11 +57,11 @@ pub proof fn client_step(before: World, after: World, command: Command) {
     after.acceptors == before.acceptors
   claim after.is_consistent()
   claim every learner: Learner {
-    if before.explains_learner(learner) { after.explains_learner(learner) }
+    if before.accounts_for_learner(learner) { after.accounts_for_learner(learner) }
   }
 
   claim every coordinator: Coordinator {
-    if before.explains_coordinator(coordinator) { after.explains_coordinator(coordinator) }
+    if before.accounts_for_coordinator(coordinator) { after.accounts_for_coordinator(coordinator) }
   }
 
   facts_last(before, after, :propose(command))
@@ -97,11 +97,11 @@ pub proof fn acceptor_step(
   require after.acceptors == before.acceptors.with_item_at(id, next), sends(before, after, reply)
   claim after.is_consistent()
   claim every learner: Learner {
-    if before.explains_learner(learner) { after.explains_learner(learner) }
+    if before.accounts_for_learner(learner) { after.accounts_for_learner(learner) }
   }
 
   claim every coordinator: Coordinator {
-    if before.explains_coordinator(coordinator) { after.explains_coordinator(coordinator) }
+    if before.accounts_for_coordinator(coordinator) { after.accounts_for_coordinator(coordinator) }
   }
 
   facts_last(before, after, reply)
@@ -109,17 +109,17 @@ pub proof fn acceptor_step(
 }
 
 // The coordinator only asks for what's safe, and only appends to it.
-proof fn next_coordinator_is_explained(
+proof fn next_coordinator_is_accounted_for(
   world: World,
   coordinator: Coordinator,
   next: Coordinator,
   message: Message?,
   reply: Message?,
 ) {
-  require world.is_consistent(), world.explains_coordinator(coordinator)
+  require world.is_consistent(), world.accounts_for_coordinator(coordinator)
   require if message is some(received) { world.sent.has(received) }
   require coordinator.may_step(next, message, reply, world.config)
-  claim world.explains_coordinator(next)
+  claim world.accounts_for_coordinator(next)
 
   if next.request is some(history) {
     if coordinator.request is some(shorter) {
@@ -138,17 +138,17 @@ pub proof fn coordinator_step(
   message: Message?,
   reply: Message?,
 ) {
-  require before.is_consistent(), before.explains_coordinator(coordinator)
+  require before.is_consistent(), before.accounts_for_coordinator(coordinator)
   require if message is some(received) { before.sent.has(received) }
   require coordinator.may_step(next, message, reply, before.config)
   require after.acceptors == before.acceptors, sends(before, after, reply)
-  claim after.is_consistent() and after.explains_coordinator(next)
+  claim after.is_consistent() and after.accounts_for_coordinator(next)
   claim every learner: Learner {
-    if before.explains_learner(learner) { after.explains_learner(learner) }
+    if before.accounts_for_learner(learner) { after.accounts_for_learner(learner) }
   }
 
   facts_last(before, after, reply)
-  next_coordinator_is_explained(before, coordinator, next, message, reply)
+  next_coordinator_is_accounted_for(before, coordinator, next, message, reply)
 }
 
 // What a quorum in a learner's tally supports has been chosen.
@@ -166,7 +166,7 @@ pub proof fn prefix_is_learned(world: World, learner: Learner, round: Round, pre
   spec conflicts = world.config.conflicts
 
   require world.is_consistent(),
-    world.explains_learner(learner),
+    world.accounts_for_learner(learner),
     learner.is_up_to_date(world.config)
   require learner.votes.ballots.count(known => extends(known, prefix, round, conflicts))
     >= world.config.quorum(round)
