@@ -40,19 +40,8 @@ pub type Cluster {
   claim every method {
     identical(@config, old @config) and (old @sent).is_prefix_of(@sent)
   }
-  // A collision is only declared if two votes in the round before had no common extension.
-  claim if @coordinator.cause is :collision(_, _, _) {
-    has_incompatible_votes(@sent, @coordinator.round - 1, @config.conflicts)
-  }
-  // The two commands that it names conflict, and the two acceptors voted for them in opposite
-  // orders.
-  claim if @coordinator.cause is :collision(one, other, clash) {
-    one != other
-      and @config.conflicts.between(clash.first, clash.second)
-      and has_ordered(@sent, one, @coordinator.round - 1, clash.first, clash.second)
-      and has_ordered(@sent, other, @coordinator.round - 1, clash.second, clash.first)
-  }
-  // The votes that it ended the last round with were really sent, and show why it did.
+  // The votes that the coordinator ended the last round with were really sent, and show why it did.
+  // So a collision names two acceptors that voted for conflicting commands in opposite orders.
   claim world_of(@config, @acceptors, @sent).has_votes(@coordinator.ended_votes)
   claim @coordinator.cause.is_shown_by(@coordinator.ended_votes, @coordinator.round - 1, @config)
   // A fast round never goes on with incompatible votes in the coordinator's hands.
@@ -70,33 +59,6 @@ pub type Cluster {
 pub spec fn only_grow(before: [Learner], after: [Learner]) -> Bool {
   after.size == before.size and every at, learner in before {
     learner.learned.commands.is_prefix_of(after[at].learned.commands)
-  }
-}
-
-spec fn has_incompatible_votes(sent: [Message], round: Int, conflicts: Conflicts) -> Bool {
-  any one in sent {
-    any other in sent {
-      one is :vote(_, a)
-        and other is :vote(_, b)
-        and a.round == round
-        and b.round == round
-        and not a.history.is_compatible_with(b.history, conflicts)
-    }
-  }
-}
-
-spec fn has_ordered(
-  sent: [Message],
-  acceptor: Size,
-  round: Int,
-  first: Command,
-  second: Command,
-) -> Bool {
-  any message in sent {
-    message is :vote(voter, vote)
-      and voter == acceptor
-      and vote.round == round
-      and vote.history.precedes(first, second)
   }
 }
 
