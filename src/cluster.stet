@@ -3,7 +3,7 @@
 import ./acceptor { Acceptor }
 import ./ballots { Config, Round, Tally, extends, is_fast }
 import ./coordinator { Coordinator, kept_history }
-import ./history { Command, Conflicts, History, prefixes_are_swaps_and_appends, prefixes_join_to }
+import ./history { Command, History, prefixes_are_swaps_and_appends, prefixes_join_to }
 import ./learner { Learner }
 import ./messages { Message }
 import ./proofs/safety { World }
@@ -42,18 +42,16 @@ pub type Cluster {
   }
   // The votes that the coordinator ended the last round with were really sent, and show why it did.
   // So a collision names two acceptors that voted for conflicting commands in opposite orders.
-  claim world_of(@config, @acceptors, @sent).has_votes(@coordinator.ended_votes)
+  claim @world().has_votes(@coordinator.ended_votes)
   claim @coordinator.cause.is_shown_by(@coordinator.ended_votes, @coordinator.round - 1, @config)
   // A fast round never goes on with incompatible votes in the coordinator's hands.
   claim if is_fast(@coordinator.round) {
     @coordinator.votes.are_compatible(@coordinator.round, @config.conflicts)
   }
   // Paxos's invariant, which holds whatever the network does.
-  claim world_of(@config, @acceptors, @sent).is_consistent()
-  claim world_of(@config, @acceptors, @sent).accounts_for_coordinator(@coordinator)
-  claim every learner in @learners {
-    world_of(@config, @acceptors, @sent).accounts_for_learner(learner)
-  }
+  claim @world().is_consistent()
+  claim @world().accounts_for_coordinator(@coordinator)
+  claim every learner in @learners { @world().accounts_for_learner(learner) }
   claim every learner in @learners { learner.is_up_to_date(@config) }
 
 pub spec fn only_grow(before: [Learner], after: [Learner]) -> Bool {
@@ -62,11 +60,10 @@ pub spec fn only_grow(before: [Learner], after: [Learner]) -> Bool {
   }
 }
 
-spec fn world_of(config: Config, acceptors: [Acceptor], sent: [Message]) -> World {
-  World { config, acceptors, sent }
+// What the argument in proofs/safety needs to know of the cluster.
+pub spec fn Cluster.world(self) -> World {
+  World { config: @config, acceptors: @acceptors, sent: @sent }
 }
-
-pub spec fn Cluster.world(self) -> World { world_of(@config, @acceptors, @sent) }
 
 // Conflicting commands are learned in the same order everywhere, and any two learned histories have
 // a common extension.
@@ -81,7 +78,7 @@ pub proof fn learners_agree(cluster: Cluster, one: Size, other: Size) {
       not (conflicts.between(a, b) and mine.precedes(a, b) and theirs.precedes(b, a))
     }
   } by {
-    world_of(cluster.config, cluster.acceptors, cluster.sent).one_order_is_chosen(a, b)
+    cluster.world().one_order_is_chosen(a, b)
   }
 
   claim mine.is_prefix_of(mine.join(theirs), conflicts)
@@ -110,8 +107,7 @@ pub proof fn quorums_are_learned(cluster: Cluster, learner: Size, round: Round, 
 
   claim prefix.is_prefix_of(cluster.learners[learner].learned, conflicts)
 
-  spec world = world_of(cluster.config, cluster.acceptors, cluster.sent)
-  steps.prefix_is_learned(world, cluster.learners[learner], round, prefix)
+  steps.prefix_is_learned(cluster.world(), cluster.learners[learner], round, prefix)
 }
 
 // What's kept from a recovery quorum's promises extends each quorum's common prefix from an earlier
@@ -160,17 +156,23 @@ pub fn Cluster.new(config: Config, learner_count: Size) -> Cluster {
 pub fn Cluster.propose(edit self, command: Command) {
   claim @sent == old @sent + [:propose(command)]
 
-  spec before = world_of(@config, @acceptors, @sent)
+  spec before = @world()
   @sent.push(:propose(command))
-  proof steps.client_step(before, world_of(@config, @acceptors, @sent), command)
+  proof steps.client_step(before, @world(), command)
 }
 
 pub fn Cluster.deliver_to_acceptor(edit self, id: MessageId, acceptor: Size) {
-  spec before = world_of(@config, @acceptors, @sent)
+  spec before = @world()
   reply = @acceptors[acceptor].receive(@sent[id])
   if reply is some(message) { @sent.push(message) }
-  spec after = world_of(@config, @acceptors, @sent)
-  proof steps.acceptor_step(before, after, acceptor, @acceptors[acceptor], before.sent[id], reply)
+  proof steps.acceptor_step(
+    before,
+    @world(),
+    acceptor,
+    @acceptors[acceptor],
+    before.sent[id],
+    reply,
+  )
 }
 
 pub fn Cluster.deliver_to_coordinator(edit self, id: MessageId) {
@@ -186,13 +188,12 @@ pub fn Cluster.deliver_to_coordinator(edit self, id: MessageId) {
       and kept_history(@coordinator.promises, @config).commands.is_prefix_of(first.commands)
   }
 
-  spec before = world_of(@config, @acceptors, @sent)
+  spec before = @world()
   reply = @coordinator.receive(@sent[id], @config)
   if reply is some(message) { @sent.push(message) }
-  spec after = world_of(@config, @acceptors, @sent)
   proof steps.coordinator_step(
     before,
-    after,
+    @world(),
     old @coordinator,
     @coordinator,
     before.sent[id],
@@ -201,12 +202,11 @@ pub fn Cluster.deliver_to_coordinator(edit self, id: MessageId) {
 }
 
 pub fn Cluster.fire_timer(edit self) {
-  spec before = world_of(@config, @acceptors, @sent)
+  spec before = @world()
   @sent.push(@coordinator.on_timer(@config))
-  spec after = world_of(@config, @acceptors, @sent)
   proof steps.coordinator_step(
     before,
-    after,
+    @world(),
     old @coordinator,
     @coordinator,
     none,
@@ -242,14 +242,9 @@ pub fn Cluster.deliver_to_learner(edit self, id: MessageId, learner: Size) -> Li
 
   :vote(acceptor, vote) = @sent[id] else return []
   prefixes = @learners[learner].on_vote(acceptor, vote, @config)
-  proof steps.support_is_real(world_of(@config, @acceptors, @sent), @learners[learner].votes, vote)
+  proof steps.support_is_real(@world(), @learners[learner].votes, vote)
   prove every prefix in prefixes { prefix.is_prefix_of(@learners[learner].learned, conflicts) } by {
-    steps.prefix_is_learned(
-      world_of(@config, @acceptors, @sent),
-      @learners[learner],
-      vote.round,
-      prefix,
-    )
+    steps.prefix_is_learned(@world(), @learners[learner], vote.round, prefix)
   }
 
   proof prefixes_join_to(
