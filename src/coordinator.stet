@@ -155,68 +155,54 @@ pub fn Coordinator.receive(edit self, message: Message, config: Config) -> Messa
     }
   }
 
-  // It keeps each acceptor's latest vote in this round, to compare with those that follow.
-  claim if message is :vote(acceptor, vote) and vote.round == @round and @round == old @round {
+  // While a round goes on, it keeps each acceptor's latest vote, and a late one doesn't replace it.
+  spec was = old self
+  claim if @round == was.round and message is :vote(acceptor, vote) and vote.round == @round {
     @votes.ballots.get(acceptor) is some(some(known)) and not vote.is_newer_than(known)
   }
 
-  // A vote that arrives late doesn't replace it.
-  claim if @round == old @round {
-    every acceptor, known in (old @votes).ballots {
-      if known is some(was) {
-        @votes.ballots.get(acceptor) is some(some(now)) and (now == was or now.is_newer_than(was))
+  claim if @round == was.round {
+    every acceptor, known in was.votes.ballots {
+      if known is some(held) {
+        @votes.ballots.get(acceptor) is some(some(now)) and (now == held or now.is_newer_than(held))
       }
     }
   }
 
-  // Incompatible histories start a recovery round, and no other message ends a fast one.
-  claim if is_fast(old @round) {
-    (@round != old @round) == (old self).sees_collision(message, config.conflicts)
+  // It keeps each promise until it has a recovery quorum's, and then sends a request at once. That
+  // request begins with what it keeps of them.
+  claim if message is :promise(acceptor, round, _) and round == was.round and was.request is none {
+    @promises.ballots.get(acceptor) is some(some(_))
+      and (result is some(:request(_))) == (@promises.size() >= config.quorums.recovery)
   }
 
-  claim if @round != old @round { (@cause is :collision(_, _, _)) == is_fast(old @round) }
-
-  // A new vote doesn't leave a recovery round going once it has both sizes.
-  claim if not is_fast(@round) and @round == old @round and @votes != old @votes {
-    @votes.size() < config.quorums.fast or @votes.size() < config.quorums.recovery
-  }
-
-  // Nor does it end one any sooner.
-  claim if @round != old @round and @cause is :recovered {
-    @cause.is_shown_by(@ended_votes, old @round, config)
-  }
-
-  // A collision names the vote's sender, another acceptor, and a conflict that they order
-  // differently.
-  claim if @round != old @round and @cause is :collision(one, other, clash) {
-    message is :vote(sender, vote)
-      and one == sender
-      and other != sender
-      and (old @votes).ballots.get(other) is some(some(theirs))
-      and disagree_on(clash, vote, theirs, config.conflicts)
-  }
-
-  // The votes that it ends a round with are those that it held, and the one that has just arrived.
-  claim if @round == old @round {
-    @ended_votes == old @ended_votes
-  } else {
-    message is :vote(sender, vote)
-      and vote.round == old @round
-      and @ended_votes.ballots == (old @votes).ballots.with_item_at(sender, vote)
-      and @cause is :collision(_, _, _) | :recovered
-  }
-
-  // A round's first request begins with what it keeps from the promises.
-  claim if (old @request) is none and @request is some(first) {
+  claim if was.request is none and @request is some(first) {
     kept_history(@promises, config).commands.is_prefix_of(first.commands)
   }
 
-  // It keeps each promise until it has a recovery quorum's, and then asks for a history at once.
-  claim if message is :promise(acceptor, round, _)
-      and round == old @round
-      and (old @request) is none {
-    @promises.ballots.get(acceptor) is some(some(_))
-      and (result is some(:request(_))) == (@promises.size() >= config.quorums.recovery)
+  // The rest say when and how a round ends. Incompatible histories end a fast round, and no other
+  // message does. A new vote doesn't leave a recovery round going once it has both sizes.
+  claim if is_fast(was.round) {
+    (@round != was.round) == was.sees_collision(message, config.conflicts)
+  } else if @round == was.round and @votes != was.votes {
+    @votes.size() < config.quorums.fast or @votes.size() < config.quorums.recovery
+  }
+
+  // It ends a round with the votes that it held and the one that has just arrived, and those show
+  // the cause. So a recovery round never ends early, and a collision is a real one between the
+  // vote's sender and another acceptor.
+  claim if @round != was.round {
+    message is :vote(sender, vote)
+      and vote.round == was.round
+      and @ended_votes.ballots == was.votes.ballots.with_item_at(sender, vote)
+      and @cause.is_shown_by(@ended_votes, was.round, config)
+      and if is_fast(was.round) {
+        @cause is :collision(one, _, _) and one == sender
+      } else {
+        @cause is :recovered
+      }
+  } else {
+    @ended_votes == was.ended_votes
   }
 
   match message {
