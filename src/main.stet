@@ -4,7 +4,7 @@
 import cli
 import io
 import system
-import ./ballots { Round }
+import ./giving_up { find_obstacle }
 import ./problem { Problem }
 import ./quorums { BadSize, Quorums }
 import ./report
@@ -58,21 +58,6 @@ fn describe(bad: BadSize, acceptor_count: Int) -> LogLine {
   }
 }
 
-// Only points to --retries if nothing else stood in the way. Round 0 is the one round that needs no
-// recovery quorum, and C leaves it by preparing a recovery round.
-fn describe_giving_up(settings: Settings, last_round: Round) -> Text {
-  gave_up = "gave up before every command was learned"
-  up = Int(settings.acceptors) - settings.down
-  Quorums { fast, recovery } = settings.quorums
-  if up < recovery and (last_round > 0 or up < fast) {
-    "{gave_up}: a recovery round needs {recovery}, and --down leaves {up}"
-  } else if settings.loss == 100 {
-    "{gave_up}: --loss 100 loses every message"
-  } else {
-    "{gave_up} (see --retries)"
-  }
-}
-
 type BadInput { message: Text }
 
 fn read_problem(file: cli.File?, acceptor_count: Int) -> Problem {
@@ -109,7 +94,7 @@ fn main() -> u8 {
   }
 
   if run.cluster.learners.any(learner => learner.learned.size() < given.names.size) {
-    return report_error(1, describe_giving_up(settings, run.cluster.coordinator.round))
+    return report_error(1, find_obstacle(settings, run.cluster.coordinator.round).message())
   }
 
   0

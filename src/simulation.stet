@@ -25,6 +25,9 @@ pub data Settings {
   explains: Bool = false,  // Whether the story keeps what each node acted on.
 } where quorums.are_safe_for(acceptors)
 
+// The acceptors that answer are the first this many.
+pub fn Settings.acceptors_up(self) -> Int { Int(@acceptors) - @down }
+
 fn Settings.config(self, take conflicts: Conflicts) -> Config {
   Config { acceptor_count: @acceptors, quorums: @quorums, conflicts }
 }
@@ -271,7 +274,7 @@ fn Simulation.note_new_round(edit self) {
 }
 
 fn Simulation.deliver_to_acceptor(edit self, id: MessageId, acceptor: Size) {
-  if acceptor + @settings.down >= @settings.acceptors { return }
+  if acceptor >= @settings.acceptors_up() { return }
   before = @cluster.acceptors[acceptor].vote
   @cluster.deliver_to_acceptor(id, acceptor)
   after = @cluster.acceptors[acceptor].vote
