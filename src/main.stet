@@ -6,7 +6,7 @@ import io
 import system
 import ./giving_up { find_obstacle }
 import ./problem { Problem }
-import ./quorums { BadSize, Quorums }
+import ./quorums { Quorums }
 import ./report
 import ./simulation { AtLeastOne, Percent, Settings }
 
@@ -48,16 +48,6 @@ fn Options.settings(self) -> Settings {
   }
 }
 
-fn describe(bad: BadSize, acceptor_count: Int) -> LogLine {
-  match bad {
-    :fast_out_of_range => "--fast has to be from 1 to {acceptor_count}, the number of acceptors"
-    :recovery_out_of_range =>
-      "--recovery has to be from 1 to {acceptor_count}, the number of acceptors"
-    :recovery_too_small(smallest) => "--recovery has to be at least {smallest} of {acceptor_count}, or two recovery quorums might share no acceptor"
-    :fast_too_small(smallest, recovery) => "--fast has to be at least {smallest} of {acceptor_count} when --recovery is {recovery}, or two fast quorums and a recovery quorum might share no acceptor"
-  }
-}
-
 type BadInput { message: Text }
 
 fn read_problem(file: cli.File?, acceptor_count: Int) -> Problem {
@@ -75,7 +65,7 @@ fn report_error(exit_code: u8, message: Str) -> u8 {
 fn main() -> u8 {
   options = cli.read<Options>("gpaxos") catch e { return cli.report(e) }
   settings = options.settings() catch bad {
-    return cli.report(cli.invalid("gpaxos", describe(bad, options.acceptors)))
+    return cli.report(cli.invalid("gpaxos", bad.message(options.acceptors)))
   }
 
   given = read_problem(options.file, options.acceptors) catch e {

@@ -30,6 +30,16 @@ pub type BadSize =
   | recovery_too_small(smallest: Size)
   | fast_too_small(smallest: Size, recovery: Size)
 
+pub fn BadSize.message(self, acceptor_count: Int) -> LogLine {
+  match self {
+    :fast_out_of_range => "--fast has to be from 1 to {acceptor_count}, the number of acceptors"
+    :recovery_out_of_range =>
+      "--recovery has to be from 1 to {acceptor_count}, the number of acceptors"
+    :recovery_too_small(smallest) => "--recovery has to be at least {smallest} of {acceptor_count}, or two recovery quorums might share no acceptor"
+    :fast_too_small(smallest, recovery) => "--fast has to be at least {smallest} of {acceptor_count} when --recovery is {recovery}, or two fast quorums and a recovery quorum might share no acceptor"
+  }
+}
+
 // A size that's left out is the usual one, whatever the other is.
 pub fn Quorums.choose(acceptor_count: AcceptorCount, fast: Int?, recovery: Int?) -> Quorums {
   spec wanted_fast = fast else Quorums.usual(acceptor_count).fast
