@@ -53,7 +53,7 @@ type BadInput { message: Text }
 fn read_problem(file: cli.File?, acceptor_count: Int) -> Problem {
   input = io.reader_or_stdin(file?.path()).read_all() catch e { fail BadInput { message: "{e}" } }
   text = input.utf8() else fail BadInput { message: "the input isn't UTF-8" }
-  problem.parse(text.trim_prefix("\u{feff}"), acceptor_count) catch line {
+  problem.parse(text, acceptor_count) catch line {
     fail BadInput { message: "line {line.number}: {line.mistake.message()}" }
   }
 }

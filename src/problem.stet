@@ -39,9 +39,12 @@ pub fn Mistake.message(self) -> Text {
   }
 }
 
+const byte_order_mark = "\u{feff}"
+
 pub fn parse(text: Str, acceptor_count: Int = 0) -> Problem {
   var problem = Problem { names: [], conflicts: Conflicts.new(), arrivals: Map() }
-  for index, line in unicode.split_where(text.replace("\r\n", "\n"), ends_line) {
+  content = text.trim_prefix(byte_order_mark).replace("\r\n", "\n")
+  for index, line in unicode.split_where(content, ends_line) {
     problem.read_line(line, acceptor_count) catch mistake {
       fail BadLine { number: index + 1, mistake }
     }

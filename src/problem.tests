@@ -65,6 +65,12 @@ test "each line is read and counted, however it ends and whether or not it has a
   expect parse("{file}oops", 1) fails BadLine { number: 5, mistake: :unknown_heading }
 }
 
+test "a byte order mark is skipped, but only one, and only at the start of the file" {
+  expect parse("\u{feff}commands: a").names == ["a"]
+  expect parse("\u{feff}\u{feff}commands: a") fails BadLine { number: 1, mistake: :unknown_heading }
+  expect parse("\n\u{feff}commands: a") fails BadLine { number: 2, mistake: :unknown_heading }
+}
+
 test "any kind of space separates names, and may surround a heading or fill a line" {
   space = each("\u{3000}", "\u{a0}", "\u{2009}", "\u{202f}", "\t")
   problem = parse("commands: 甲 乙 丙\n \n commute : 甲 丙 \n A1 : 丙 乙".replace(" ", space), 1)
