@@ -11,6 +11,8 @@ import ./working { Meet }
 // diagram at each step of learning if `draws_steps`.
 pub fn print_story<E>(run: Run, names: [Text], draws_steps: Bool, print: fn(Str) fails E) {
   config = run.cluster.config
+
+  // `with_noun` would write 1,200, and this line gives its numbers as they're typed.
   noun = if config.acceptor_count == 1 { "acceptor" } else { "acceptors" }
   print("Of {config.acceptor_count} {noun}, a fast round needs ")
   print("{config.quorums.fast} and a recovery round needs {config.quorums.recovery}.\n\ntick\n")
@@ -49,7 +51,7 @@ fn describe_event(event: Event, names: [Text]) -> Text {
   match event {
     :proposed(command) => "a client proposes {names[command]}"
     :accepted(acceptor, vote) =>
-      "  A{acceptor + 1} accepts {spell(vote.history, names)} in round {vote.round}"
+      "  {name_acceptor(acceptor)} accepts {spell(vote.history, names)} in round {vote.round}"
     :began(round, cause) => "C {describe_cause(cause, names)}, and prepares {name_round(round)}"
     :requested(ballot) => "C asks for {spell(ballot.history, names)} in {name_round(ballot.round)}"
     :learned(learner, _, before, prefixes, after) =>
@@ -76,10 +78,11 @@ fn is_one_prefix(prefixes: [History], learned: History) -> Bool {
 
 fn describe_cause(cause: Cause, names: [Text]) -> Text {
   match cause {
-    :start => "starts"
+    :start => panic("round 0 has begun before the story does")
     :collision(one, other, clash) => {
       (first, second) = (names[clash.first], names[clash.second])
-      "sees a COLLISION (A{one + 1} puts {first} before {second}, A{other + 1} the reverse)"
+      ones = "{name_acceptor(one)} puts {first} before {second}"
+      "sees a COLLISION ({ones}, {name_acceptor(other)} the reverse)"
     }
     :timeout(command) => "has waited too long for {names[command]}"
     :recovered => "has recovered"
@@ -103,7 +106,7 @@ fn working_lines(event: Event, held: Tally, config: Config, names: [Text]) -> Li
       [meet_line(meet, held, names), "no join: {ones}, and {others}"]
     }
     :began(round, :timeout(command)) => {
-      voters = working.voters_for(held, command, round - 1).map(acceptor => "A{acceptor + 1}")
+      voters = working.voters_for(held, command, round - 1).map(name_acceptor)
       listed = if voters.is_empty() { Text("none") } else { voters.join(" ") }
       ["votes for {names[command]}: {listed}, and it needs {config.quorums.fast}"]
     }
@@ -118,7 +121,7 @@ fn request_lines(request: History, promises: Tally, config: Config, names: [Text
   for acceptor, known in promises.ballots {
     vote = known else continue
     history = spell(vote.history, names)
-    lines.push("A{acceptor + 1} promised, with {history} from round {vote.round}")
+    lines.push("{name_acceptor(acceptor)} promised, with {history} from round {vote.round}")
   }
 
   kept = kept_history(promises, config)
@@ -146,14 +149,17 @@ fn describe_order(
   names: [Text],
 ) -> Text {
   relation = if vote.has(second) { "before" } else { "without" }
-  "A{acceptor + 1} has {names[first]} {relation} {names[second]}"
+  "{name_acceptor(acceptor)} has {names[first]} {relation} {names[second]}"
 }
 
 fn meet_line(meet: Meet, held: Tally, names: [Text]) -> Text {
   votes = held.histories(meet.round)
-  terms = meet.acceptors.map(acceptor => "A{acceptor + 1} {spell(votes[acceptor], names)}")
+  terms =
+    meet.acceptors.map(acceptor => "{name_acceptor(acceptor)} {spell(votes[acceptor], names)}")
   "{spell(meet.prefix, names)} = {terms.join(" ⊓ ")} in round {meet.round}"
 }
+
+fn name_acceptor(acceptor: Size) -> Text { "A{acceptor + 1}" }
 
 fn name_round(round: Round) -> Text {
   "{if is_fast(round) { "fast" } else { "recovery" }} round {round}"
