@@ -170,18 +170,22 @@ fn Simulation.schedule_commands(edit self, problem: Problem) {
     if @proposes(command) { (old self).proposes(command) or command < problem.names.size }
   }
 
+  var proposed = Map<Command, MessageId>()
   for command in 0..problem.names.size {
-    if problem.arrivals.any((_, commands) => commands.has(command)) { @perform(:propose(command)) }
+    if problem.arrivals.any((_, commands) => commands.has(command)) {
+      proposed[command] = @cluster.sent.size
+      @perform(:propose(command))
+    }
   }
 
   for acceptor, commands in problem.arrivals {
     for command in commands {
-      @schedule(0, :deliver(@unlearned[command], :acceptor(acceptor)))
+      @schedule(0, :deliver(proposed[command], :acceptor(acceptor)))
     }
   }
 
   for command in 0..problem.names.size {
-    if not @unlearned.has(command) { @schedule(command * @settings.gap, :propose(command)) }
+    if not proposed.has(command) { @schedule(command * @settings.gap, :propose(command)) }
   }
 }
 
@@ -247,7 +251,8 @@ fn Simulation.propose(edit self, command: Command) {
   @schedule_retry()
 }
 
-// A retry waits for longer than a round trip, so a network that loses nothing causes no timeout.
+// A retry waits for longer than a round trip, so delays alone cause no timeout. That takes lost
+// messages, or fewer acceptors up than a fast round needs.
 fn Simulation.schedule_retry(edit self) {
   if @is_retry_due { return }
   @is_retry_due = true
