@@ -208,6 +208,28 @@ pub fn shared_by(needed: Int, prefixes: [History], whole: History) -> History {
   shared
 }
 
+// The meet of all these prefixes of `whole` that have the command. It's spelled in the whole's
+// order.
+pub fn meet_of_holders(prefixes: [History], command: Command, whole: History) -> History {
+  claim every a: Command {
+    result.has(a)
+      == (whole.has(a) and every prefix in prefixes {
+        if prefix.has(command) { prefix.has(a) }
+      })
+  }
+
+  claim every conflicts: Conflicts {
+    if every prefix in prefixes { prefix.is_prefix_of(whole, conflicts) } {
+      result.is_prefix_of(whole, conflicts)
+    }
+  }
+
+  // The only group of that size is all of them.
+  group = prefixes.filter(prefix => prefix.has(command))
+  proof held_by_all(prefixes, group, command)
+  shared_by(group.size, group, whole)
+}
+
 // The join, over every group of `needed` ballots from the vote's round, of the prefix that the
 // group has in common with the vote.
 pub fn Tally.shared_prefix(self, vote: Ballot, needed: Int, conflicts: Conflicts) -> History {

@@ -1,5 +1,5 @@
 // A learner learns each history that a quorum's votes in one round all extend.
-import ./ballots { Ballot, Config, Tally, extends, held_by_all, shared_by, support_is_shared }
+import ./ballots { Ballot, Config, Tally, extends, meet_of_holders, shared_by, support_is_shared }
 import ./history { Command, Conflicts, History, common_prefixes_agree }
 
 part proofs/learner
@@ -90,9 +90,7 @@ pub fn Learner.on_vote(edit self, acceptor: Size, vote: Ballot, config: Config) 
     invariant every prefix in prefixes { @votes.is_quorums_meet(prefix, vote.round, config) }
 
     if prefixes.any(earlier => earlier.has(command)) { continue }
-    quorum = meets.filter(meet => meet.has(command))
-    prefix = shared_by(quorum.size, quorum, vote.history)
-    proof held_by_all(meets, quorum, command)
+    prefix = meet_of_holders(meets, command, vote.history)
     proof supporters_share_their_meet(@votes, vote, command, prefix, config)
     prefixes.push(prefix)
   }

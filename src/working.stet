@@ -1,5 +1,5 @@
 // The working behind a step of the story, as it follows from the ballots that the node held.
-import ./ballots { Ballot, Config, Round, Tally, extends, held_by_all, shared_by }
+import ./ballots { Ballot, Config, Round, Tally, extends, meet_of_holders }
 import ./coordinator { common_prefix_is_kept, is_covered, is_orderly, is_supported, needed_support }
 import ./history { Command, Conflicts, History, common_prefixes_agree, meet_is_greatest_prefix }
 import ./proofs/counting
@@ -137,12 +137,10 @@ pub fn kept_meets(promises: Tally, kept: History, conflicts: Conflicts) -> List<
 
     // A command's own meet is a prefix of any other that has it.
     if meets.any(found => found.prefix.has(command)) { continue }
-    backing = shares.filter(share => share.has(command))
-    prefix = shared_by(backing.size, backing, kept)
+    prefix = meet_of_holders(shares, command, kept)
     meets.retain(found => not found.prefix.commands.all(each => prefix.has(each)))
     acceptors = positions_where(shares, share => share.has(command))
     meet = Meet { prefix, round, acceptors }
-    proof held_by_all(shares, backing, command)
     proof if is_kept(promises, kept, conflicts) {
       supporters_back_it(promises, kept, command, meet, conflicts)
     }

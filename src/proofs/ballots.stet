@@ -31,7 +31,7 @@ pub proof fn support_is_shared(
   }
 }
 
-pub proof fn held_by_all(meets: [History], quorum: [History], command: Command) {
+proof fn held_by_all(meets: [History], quorum: [History], command: Command) {
   require quorum == meets.filter(meet => meet.has(command))
   claim every a: Command {
     (holders(quorum, a) >= quorum.size) == every meet in meets {
