@@ -73,7 +73,7 @@ decides when a round ends. The story calls it **C**.
   two sizes has voted in a recovery round, a new fast round begins.
 - C prepares each round after the first by asking the acceptors for **promises** not to vote in earlier
   rounds. A promise carries the acceptor's last vote. In either kind of round, C waits for a recovery
-  quorum's promises, **keeps** all that may have been learned from those votes, and appends the other
+  quorum's promises, **keeps** the part of those votes that may have been learned, and appends the other
   commands. It then sends a **request** to vote for that history, which the story tells as `C asks for`.
 
 ## A collision, with its working
