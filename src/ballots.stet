@@ -226,7 +226,6 @@ pub fn meet_of_holders(prefixes: [History], command: Command, whole: History) ->
 
   // The only group of that size is all of them.
   group = prefixes.filter(prefix => prefix.has(command))
-  proof held_by_all(prefixes, group, command)
   shared_by(group.size, group, whole)
 }
 

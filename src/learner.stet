@@ -87,6 +87,7 @@ pub fn Learner.on_vote(edit self, acceptor: Size, vote: Ballot, config: Config) 
       any prefix in prefixes { prefix.has(a) }
     }
 
+    // Each prefix so far is the meet of one such quorum.
     invariant every prefix in prefixes { @votes.is_quorums_meet(prefix, vote.round, config) }
 
     if prefixes.any(earlier => earlier.has(command)) { continue }

@@ -31,15 +31,6 @@ pub proof fn support_is_shared(
   }
 }
 
-proof fn held_by_all(meets: [History], quorum: [History], command: Command) {
-  require quorum == meets.filter(meet => meet.has(command))
-  claim every a: Command {
-    (holders(quorum, a) >= quorum.size) == every meet in meets {
-      if meet.has(command) { meet.has(a) }
-    }
-  }
-}
-
 // A ballot that extends a prefix supports all of it.
 pub proof fn extending_is_support(
   votes: Tally,
